@@ -1,0 +1,118 @@
+// Everything that the class has recorded, and the only ways to change it.
+import json { Json }
+import ./seasons { Season }
+import ./species { Species, Spot, Words }
+
+pub type Id = Text
+
+// One person's or one lesson's word that `eater` eats `food`. A pair can have several links, since
+// two families may know of different seasons.
+pub data Link { eater: Id, food: Id, seasons: List<Season>, source: Words, note: Text = "" }
+  where eater != food and not seasons.is_empty()
+
+pub type Subject = species(Id) | season(Season)
+pub data LocalName { subject: Subject, text: Words, source: Words }
+
+// A link or a name was about a living thing that isn't in the web.
+pub data UnknownSpecies {}
+
+pub type FoodWeb {
+  pub readonly species: Map<Id, Species> = Map(),
+  pub readonly links: Map<Id, Link> = Map(),
+  pub readonly names: Map<Id, LocalName> = Map(),
+}
+  claim every _, link in @links { @species.has(link.eater) and @species.has(link.food) }
+  claim every _, name in @names {
+    if name.subject is :species(id) { @species.has(id) }
+  }
+
+pub FoodWeb is Json { is_saved = true }
+
+pub fn FoodWeb.empty() -> FoodWeb { FoodWeb {} }
+
+pub fn Link.involves(self, id: Str) -> Bool { @eater == id or @food == id }
+
+pub fn LocalName.is_for(self, id: Str) -> Bool { @subject is :species(named) and named == id }
+
+// Adds a living thing, or replaces the one with this id.
+pub fn FoodWeb.put_species(edit self, id: Id, species: Species) {
+  claim @species.get(id) == species
+  claim every other, kept in old @species { other == id or @species.get(other) == kept }
+  claim identical(@links, old @links) and identical(@names, old @names)
+
+  @species[id] = species
+}
+
+pub fn FoodWeb.move_species(edit self, id: Id, spot: Spot) {
+  claim every other, kept in old @species {
+    @species.get(other) == if other == id { Species { ..kept, spot } } else { kept }
+  }
+
+  claim identical(@links, old @links) and identical(@names, old @names)
+
+  if edit @species.get(id) is some(moved) { moved.spot = spot }
+}
+
+// Its links and its local names go with it, and nobody else's do.
+pub fn FoodWeb.remove_species(edit self, id: Id) {
+  claim not @species.has(id)
+  claim every other, kept in old @species { other == id or @species.get(other) == kept }
+  claim every key, link in old @links {
+    link.eater == id or link.food == id or @links.get(key) == link
+  }
+
+  claim every key, name in old @names { name.subject == :species(id) or @names.get(key) == name }
+
+  @links.retain((_, link) => not link.involves(id))
+  @names.retain((_, name) => not name.is_for(id))
+  @species.retain((other, _) => other != id)
+}
+
+// Adds a link exactly as it's given, or replaces the one with this id.
+pub fn FoodWeb.put_link(edit self, id: Id, link: Link) {
+  claim succeeds == (old @species.has(link.eater) and old @species.has(link.food))
+  claim if fails { identical(self, old self) } else { @links.get(id) == link }
+  claim every other, kept in old @links { other == id or @links.get(other) == kept }
+  claim identical(@species, old @species) and identical(@names, old @names)
+
+  if not @species.has(link.eater) or not @species.has(link.food) { fail UnknownSpecies {} }
+  @links[id] = link
+}
+
+pub fn FoodWeb.remove_link(edit self, id: Id) {
+  claim not @links.has(id)
+  claim every other, kept in old @links { other == id or @links.get(other) == kept }
+  claim identical(@species, old @species) and identical(@names, old @names)
+
+  @links.retain((other, _) => other != id)
+}
+
+// Adds a local name exactly as it's given, or replaces the one with this id.
+pub fn FoodWeb.put_name(edit self, id: Id, name: LocalName) {
+  claim fails == (name.subject is :species(named) and not old @species.has(named))
+  claim if fails { identical(self, old self) } else { @names.get(id) == name }
+  claim every other, kept in old @names { other == id or @names.get(other) == kept }
+  claim identical(@species, old @species) and identical(@links, old @links)
+
+  if name.subject is :species(named) and not @species.has(named) { fail UnknownSpecies {} }
+  @names[id] = name
+}
+
+pub fn FoodWeb.remove_name(edit self, id: Id) {
+  claim not @names.has(id)
+  claim every other, kept in old @names { other == id or @names.get(other) == kept }
+  claim identical(@species, old @species) and identical(@links, old @links)
+
+  @names.retain((other, _) => other != id)
+}
+
+// Whether anyone has said that `eater` eats `food` in this season.
+pub fn FoodWeb.eats(self, eater: Str, food: Str, season: Season) -> Bool {
+  @links.any((_, link) => link.eater == eater and link.food == food and link.seasons.has(season))
+}
+
+// The name to show where there's only room for one. It's the newest, so that a name from the class
+// takes the place of one that came with the page.
+pub fn FoodWeb.newest_name(self, subject: Subject) -> Text? {
+  @names.values().last_where(name => name.subject == subject)?.text
+}

@@ -1,0 +1,26 @@
+// The year has six seasons, as it commonly does in Inuit calendars. The real ones follow the ice
+// and the light, so their months are only a rough guide.
+
+pub table Season | label: Str     | months: Str {
+  winter         | "Winter"       | "January and February"
+  early_spring   | "Early spring" | "March and April"
+  spring         | "Spring"       | "May and June"
+  summer         | "Summer"       | "July and August"
+  early_fall     | "Early fall"   | "September and October"
+  freeze_up      | "Freeze-up"    | "November and December"
+}
+
+pub type Month = Int where 1 <= it <= 12
+
+pub fn in_month(month: Month) -> Season { Season.all[(month - 1) / 2] }
+
+// Names the seasons in the order of the year, whatever order they were chosen in.
+pub fn describe(chosen: [Season]) -> Text {
+  if Season.all.all(season => chosen.has(season)) { return "All year" }
+  Season.all.filter(season => chosen.has(season)).map(season => season.label).join(", ")
+}
+
+expect in_month(1) == :winter and in_month(2) == :winter and in_month(3) == :early_spring
+expect in_month(8) == :summer and in_month(12) == :freeze_up
+expect describe([:summer, :winter]) == "Winter, Summer"
+expect describe(Season.all) == "All year"

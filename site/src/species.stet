@@ -1,0 +1,47 @@
+// What the class records about one kind of living thing.
+import unicode
+
+// Text that has something in it. It's only ever tested, and never trimmed or tidied.
+pub type Words = Text where not unicode.trim(it).is_empty(), "can't be blank"
+
+pub table Habitat | label: Str {
+  sky             | "In the air"
+  land            | "On the land"
+  ice             | "On the ice"
+  sea             | "In the sea"
+}
+
+// Each has a drawing of the same name in site/public/pictures.
+pub type Picture =
+  | tracks
+  | bear
+  | seal
+  | walrus
+  | beluga
+  | narwhal
+  | bowhead
+  | cod
+  | char
+  | amphipod
+  | copepod
+  | clam
+  | algae
+  | caribou
+  | wolf
+  | fox
+  | hare
+  | lemming
+  | owl
+  | goose
+  | murre
+  | raven
+  | plant
+  | berries
+  | lichen
+  | person
+
+// A place on the landscape, in thousandths of its width and height, so that it suits any screen.
+pub type Thousandths = Int where 0 <= it <= 1000
+pub data Spot { x: Thousandths, y: Thousandths }
+
+pub data Species { name: Words, picture: Picture, habitat: Habitat, spot: Spot }
