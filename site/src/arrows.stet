@@ -10,7 +10,7 @@ pub data Arrow { key pair: Feeding, curve: Curve }
 // How far a curve may bow to one side, as a share of its length. The gentlest are tried first.
 const bows = [0.08, -0.08, 0.22, -0.22, 0.38, -0.38]
 const samples = 48
-const gap = 5.0
+const gap = 7.0
 
 // There's an arrow for each pair whose tokens are both in the picture.
 pub fn between(tokens: Map<Id, Token>, pairs: Set<Feeding>) -> List<Arrow> {
@@ -50,8 +50,9 @@ fn Curve.collisions(self, obstacles: [Token]) -> Int {
 
 // Cuts off what would be under the two tokens. If they touch, a stub is left between their centers.
 fn Curve.trimmed(self, from: Token, to: Token) -> Curve {
-  clear = times().filter(t => not from.covers(@at(t), gap) and not to.covers(@at(t), gap))
-  (first, last) = if clear.size > 1 { (clear[0], clear[clear.size - 1]) } else { (0.4, 0.6) }
+  leaves = times().last_where(t => from.covers(@at(t), gap / 2.0)) else 0.0
+  arrives = times().first_where(t => to.covers(@at(t), gap * 1.5)) else 1.0
+  (first, last) = if leaves < arrives { (leaves, arrives) } else { (0.4, 0.6) }
   Curve { start: @at(first), control: @blend(first, last), end: @at(last) }
 }
 

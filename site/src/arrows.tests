@@ -8,7 +8,7 @@ fn row() -> Map<Id, Token> {
 
 test "an arrow starts beside the food and points at the eater" {
   [arrow] = between(row(), Set.of([Feeding { eater: "seal", food: "cod" }])) else panic("one arrow")
-  expect 135.0 < arrow.curve.start.x < 150.0 and 350.0 < arrow.curve.end.x < 365.0
+  expect 130.0 < arrow.curve.start.x < 150.0 and 350.0 < arrow.curve.end.x < 365.0
   expect arrow.curve.heading().abs() < 15.0
 }
 

@@ -19,8 +19,8 @@ pub table Frame | width: F64 | height: F64 {
 // A token is a round picture with a label under it. These sizes match stage.css.
 const picture_radius = 35.0
 const line_height = 18.0
-const letter_width = 8.0
-const widest_label = 150.0
+const letter_width = 8.6
+const widest_label = 190.0
 
 // Tokens shrink once the web has more than this many.
 const roomy_count = 24.0

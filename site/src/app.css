@@ -1,0 +1,28 @@
+.page { max-width: 1900px; margin-inline: auto; padding: 0 16px 12px }
+
+header { display: flex; flex-wrap: wrap; align-items: center; gap: 8px 24px; padding-block: 10px }
+
+h1 {
+  margin: 0;
+  font-size: 1.45rem;
+
+  span { color: var(--primary-text) }
+}
+
+/* The picture is as large as it can be while it fits the window's height. */
+.workspace {
+  display: grid;
+  grid-template-columns: minmax(0, max(640px, (100dvh - 178px) * 1200 / 760)) minmax(370px, 1fr);
+  gap: 18px;
+  align-items: start;
+}
+
+.picture { display: grid; gap: 8px }
+
+@media (max-width: 1000px) {
+  .workspace { grid-template-columns: minmax(0, 1fr) }
+}
+
+@media (max-width: 700px) {
+  .page { padding-inline: 8px }
+}

@@ -1,0 +1,33 @@
+.seasons {
+  display: grid;
+  grid-template-columns: repeat(6, minmax(0, 1fr));
+  gap: 4px;
+}
+
+button {
+  display: grid;
+  align-content: start;
+  padding: 5px 4px;
+  border-top: 4px solid var(--tint);
+  border-radius: 8px;
+  background: color-mix(in srgb, var(--tint) 14%, transparent);
+  line-height: 1.3;
+  text-align: center;
+
+  &:hover { background: color-mix(in srgb, var(--tint) 30%, transparent) }
+  &[aria-pressed="true"] { background: var(--tint); color: white }
+
+  &[data-season="winter"] { --tint: #3a4590 }
+  &[data-season="early_spring"] { --tint: #2f6db3 }
+  &[data-season="spring"] { --tint: #147d86 }
+  &[data-season="summer"] { --tint: #447a2b }
+  &[data-season="early_fall"] { --tint: #ab5120 }
+  &[data-season="freeze_up"] { --tint: #7d4a8c }
+}
+
+small { color: inherit; font-size: 0.72rem; max-height: 2.6em; overflow: hidden }
+
+@media (max-width: 700px) {
+  .seasons { grid-template-columns: repeat(3, minmax(0, 1fr)) }
+  small { font-size: 0.62rem }
+}

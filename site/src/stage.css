@@ -1,0 +1,71 @@
+.window {
+  position: relative;
+  container-type: inline-size;
+  border-radius: 14px;
+  overflow: hidden;
+}
+
+/* --unit is one of the picture's own units, in which layout.stet measures everything. */
+.stage {
+  position: relative;
+  width: 100cqw;
+  aspect-ratio: 1200 / 760;
+  overflow: hidden;
+  user-select: none;
+  --unit: calc(100cqw / 1200);
+
+  &[data-frame="tall"] { aspect-ratio: 640 / 1060; --unit: calc(100cqw / 640) }
+}
+
+svg { position: absolute; inset: 0; width: 100%; height: 100% }
+
+.arrow {
+  --color: #fff8e6;
+  --width: 2.4px;
+  fill: none;
+  stroke-linecap: round;
+  stroke-linejoin: round;
+  animation: appear 0.6s;
+
+  .edge { stroke: rgb(10 22 40 / 0.5); stroke-width: calc(var(--width) + 2.4px) }
+  .line { stroke: var(--color); stroke-width: var(--width) }
+  .head { fill: var(--color); stroke: rgb(10 22 40 / 0.6); stroke-width: 1.2 }
+}
+
+@keyframes appear { from { opacity: 0 } }
+
+.token {
+  --portrait-size: calc(70 * var(--unit));
+  position: absolute;
+  display: block;
+  width: var(--portrait-size);
+  height: var(--portrait-size);
+  min-height: 0;
+  padding: 0;
+  border-radius: 50%;
+  translate: -50% -50%;
+  box-shadow: 0 0 0 calc(3 * var(--unit)) var(--rim, white), 0 3px 10px rgb(0 10 30 / 0.45);
+
+  &.resting { filter: grayscale(1); opacity: 0.7 }
+}
+
+.label {
+  position: absolute;
+  top: calc(100% - 2 * var(--unit));
+  left: 50%;
+  translate: -50%;
+  display: grid;
+  width: max-content;
+  max-width: calc(190 * var(--unit));
+  padding: var(--unit) calc(7 * var(--unit));
+  border-radius: calc(8 * var(--unit));
+  background: rgb(255 255 255 / 0.95);
+  color: var(--ink);
+  font-size: calc(15.5 * var(--unit));
+  line-height: calc(18 * var(--unit));
+  text-align: center;
+
+  /* A name that's too long for its label ends in "…", and is whole on its card. */
+  * { white-space: pre; overflow: hidden; text-overflow: ellipsis }
+  small { color: #34506a; font-size: calc(13 * var(--unit)); line-height: inherit }
+}
