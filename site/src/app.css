@@ -19,7 +19,18 @@ h1 {
 
 .picture { display: grid; gap: 8px }
 
+aside {
+  max-height: calc(100dvh - 72px);
+  padding: 16px;
+  overflow-y: auto;
+  border: 1px solid var(--border);
+  border-radius: 14px;
+  background: var(--card);
+  outline: none;
+}
+
 @media (max-width: 1000px) {
+  aside { max-height: none }
   .workspace { grid-template-columns: minmax(0, 1fr) }
 }
 

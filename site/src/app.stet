@@ -1,7 +1,11 @@
 // An Arctic food web that a class builds, and then asks questions of.
 import site
 import ./season_bar { SeasonBar }
+import ./species_card { SpeciesCard }
 import ./stage { Stage }
+import ./trail_bar { TrailBar }
+import ./viewing
+import ./welcome { Welcome }
 
 // The site works from any folder, such as one on a school's own server.
 const config = site.Config { base: "./" }
@@ -15,8 +19,11 @@ view Page() {
       <section class="picture" aria-label="Picture">
         <SeasonBar/>
         <Stage/>
+        <TrailBar/>
       </section>
-      <aside></aside>
+      <aside aria-label="Details" tabindex="-1">
+        if viewing.center is some(id) { <SpeciesCard key={id} id={id}/> } else { <Welcome/> }
+      </aside>
     </main>
   </div>
 }

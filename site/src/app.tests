@@ -1,14 +1,10 @@
-import test_tabs { BrowserTab, css, open_tab }
+import test_tabs { css, wait }
+import ./steps { has_arrow, open_in, tokens, trail }
 
 with test_tabs
 
-fn has_arrow(tab: BrowserTab, food: Str, eater: Str) -> Bool {
-  tab.count(css(".arrow[data-food={food}][data-eater={eater}]")) == 1
-}
-
 test "the picture has an arrow for each link in the chosen season, and no others" {
-  tab = open_tab("/")
-  tab.click("Winter")
+  tab = open_in("Winter")
   expect tab.count(css(".token")) == 19 and tab.count(css(".arrow")) == 12
   expect has_arrow(tab, "seal", "bear") and not has_arrow(tab, "amphipod", "seal")
   expect tab.texts(css(".token.resting b"))
@@ -18,4 +14,47 @@ test "the picture has an arrow for each link in the chosen season, and no others
   expect tab.count(css(".arrow")) == 21
   expect has_arrow(tab, "amphipod", "seal") and not has_arrow(tab, "seal", "bear")
   expect tab.count(css(".token.resting")) == 0
+}
+
+test "the totals count this season's links" {
+  tab = open_in("Winter")
+  expect tab.texts(css(".totals")) == ["19 living things, and 12 feeding links this season"]
+}
+
+test "centering shows the food and the predators of the season, and nothing else" {
+  tab = open_in("Winter")
+  tab.click("Ringed seals")
+  expect tokens(tab) == ["Polar bears", "Ringed seals", "Arctic cod", "Arctic foxes"]
+  expect tab.texts(css("[data-side=food] .now b")) == ["Arctic cod"]
+  expect tab.texts(css("[data-side=food] .later b")) == ["Amphipods"]
+  expect tab.texts(css("[data-side=eaters] .now b")) == ["Polar bears", "Arctic foxes"]
+
+  tab.click("Summer")
+  expect tokens(tab) == ["Ringed seals", "Arctic cod", "Amphipods"]
+  expect tab.count(css(".arrow")) == 2 and has_arrow(tab, "amphipod", "seal")
+  expect tab.texts(css(".captions p"))
+    == ["No predators recorded in summer", "What they eat in summer"]
+  expect tab.texts(css("[data-side=food] .now .when")) == ["All year", "Summer, Early fall"]
+
+  tab.click("Whole web")
+  expect tokens(tab).size == 19
+}
+
+test "predators are drawn above the center, and food below" {
+  tab = open_in("Winter")
+  tab.click("Ringed seals")
+  wait(1s)
+  top = ["Polar bears", "Ringed seals", "Arctic cod"].map(name => tab.bounding_box(name).y)
+  expect top[0] < top[1] < top[2]
+}
+
+test "the trail remembers the way, and goes back along it" {
+  tab = open_in("Winter")
+  for name in ["Arctic cod", "Center Ringed seals", "Polar bears"] { tab.click(name) }
+  expect trail(tab) == ["Arctic cod", "Ringed seals", "Polar bears"]
+  tab.click("Back to Ringed seals")
+  expect trail(tab) == ["Arctic cod", "Ringed seals"]
+  expect tab.texts(css(".species h2")) == ["Ringed seals"]
+  tab.click("Clear the trail")
+  expect trail(tab).is_empty() and tokens(tab).size == 19
 }

@@ -116,3 +116,9 @@ pub fn FoodWeb.eats(self, eater: Str, food: Str, season: Season) -> Bool {
 pub fn FoodWeb.newest_name(self, subject: Subject) -> Text? {
   @names.values().last_where(name => name.subject == subject)?.text
 }
+
+pub fn FoodWeb.names_for(self, subject: Subject) -> Map<Id, LocalName> {
+  var found = @names
+  found.retain((_, name) => name.subject == subject)
+  found
+}

@@ -61,3 +61,42 @@ pub fn whole_web(web: FoodWeb, frame: Frame) -> Map<Id, Token> {
     id => (id, token(web, id, frame.point_at(web.species[id].spot), scale)),
   )
 }
+
+// One living thing stands in the middle, with its eaters above and its food below. Something that
+// is both stands with the eaters.
+pub fn centered(web: FoodWeb, frame: Frame, id: Id, eaters: [Id], food: [Id]) -> Map<Id, Token> {
+  middle = Point { x: frame.width / 2.0, y: frame.height * 0.47 }
+  var tokens = Map.of([id], it => (it, token(web, it, middle, 1.5)))
+  for (ids, top) in [(eaters.list(), 0.08), (food.filter(it => not eaters.has(it)), 0.66)] {
+    for index, (center, scale) in rows(ids.size, frame, top * frame.height) {
+      tokens[ids[index]] = token(web, ids[index], center, scale)
+    }
+  }
+
+  // The page keeps the web's order, since a token that changed places would jump and not glide.
+  Map.of(web.species.keys().filter(it => tokens.has(it)), it => (it, tokens[it]))
+}
+
+// Spreads tokens over a band of the picture, in as many rows as lets them be largest.
+fn rows(count: Int, frame: Frame, top: F64) -> List<(Point, F64)> {
+  height = frame.height * 0.28
+  row_count =
+    List.filled_by(count, i => i + 1).max_by(n => fit(count, n, frame.width, height)) else return []
+  scale = fit(count, row_count, frame.width, height)
+  per_row = count.ceil_div(row_count)
+  spacing = min(frame.width / F64(per_row), 230.0)
+  List.filled_by(count, index => {
+    (row, column) = (index / per_row, index % per_row)
+    in_row = min(per_row, count - row * per_row)
+    x = frame.width / 2.0 + (F64(column) - F64(in_row - 1) / 2.0) * spacing
+    y = top + (F64(row) + 0.5) * height / F64(row_count) - line_height * scale
+    (Point { x, y }, scale)
+  })
+}
+
+// The largest scale at which `count` tokens fit in this many rows.
+fn fit(count: Int, row_count: Int, width: F64, height: F64) -> F64 {
+  token_height = 2.0 * (picture_radius + line_height) + 8.0
+  across = width / F64(count.ceil_div(row_count)) / (widest_label + 4.0)
+  min(min(across, height / F64(row_count) / token_height), 1.15)
+}

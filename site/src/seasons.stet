@@ -1,13 +1,13 @@
 // The year has six seasons, as it commonly does in Inuit calendars. The real ones follow the ice
 // and the light, so their months are only a rough guide.
 
-pub table Season | label: Str     | months: Str {
-  winter         | "Winter"       | "January and February"
-  early_spring   | "Early spring" | "March and April"
-  spring         | "Spring"       | "May and June"
-  summer         | "Summer"       | "July and August"
-  early_fall     | "Early fall"   | "September and October"
-  freeze_up      | "Freeze-up"    | "November and December"
+pub table Season | label: Str     | during: Str       | months: Str {
+  winter         | "Winter"       | "in winter"       | "January and February"
+  early_spring   | "Early spring" | "in early spring" | "March and April"
+  spring         | "Spring"       | "in spring"       | "May and June"
+  summer         | "Summer"       | "in summer"       | "July and August"
+  early_fall     | "Early fall"   | "in early fall"   | "September and October"
+  freeze_up      | "Freeze-up"    | "at freeze-up"    | "November and December"
 }
 
 pub type Month = Int where 1 <= it <= 12

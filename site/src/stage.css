@@ -25,7 +25,7 @@ svg { position: absolute; inset: 0; width: 100%; height: 100% }
   fill: none;
   stroke-linecap: round;
   stroke-linejoin: round;
-  animation: appear 0.6s;
+  animation: appear 0.5s 0.25s backwards;
 
   .edge { stroke: rgb(10 22 40 / 0.5); stroke-width: calc(var(--width) + 2.4px) }
   .line { stroke: var(--color); stroke-width: var(--width) }
@@ -45,7 +45,10 @@ svg { position: absolute; inset: 0; width: 100%; height: 100% }
   border-radius: 50%;
   translate: -50% -50%;
   box-shadow: 0 0 0 calc(3 * var(--unit)) var(--rim, white), 0 3px 10px rgb(0 10 30 / 0.45);
+  animation: appear 0.5s;
+  transition: left 0.5s, top 0.5s, scale 0.5s, opacity 0.3s;
 
+  &:hover { --rim: #ffd966; z-index: 1 }
   &.resting { filter: grayscale(1); opacity: 0.7 }
 }
 
@@ -68,4 +71,28 @@ svg { position: absolute; inset: 0; width: 100%; height: 100% }
   /* A name that's too long for its label ends in "…", and is whole on its card. */
   * { white-space: pre; overflow: hidden; text-overflow: ellipsis }
   small { color: #34506a; font-size: calc(13 * var(--unit)); line-height: inherit }
+}
+
+.back { position: absolute; bottom: 10px; left: 10px; background: var(--background) }
+
+/* The scenery dims behind a center, since the tokens no longer stand where they live. */
+.captions {
+  position: absolute;
+  inset: 0;
+  display: grid;
+  align-content: space-between;
+  padding: calc(16 * var(--unit));
+  background: radial-gradient(circle at 50% 47%, rgb(12 28 52 / 0.3), rgb(12 28 52 / 0.75));
+  color: white;
+  font-size: calc(21 * var(--unit));
+  text-align: center;
+  animation: appear 0.5s;
+
+  p { margin: 0 }
+}
+
+.stage[data-frame="tall"] .captions { padding-bottom: calc(84 * var(--unit)) }
+
+@media (prefers-reduced-motion: reduce) {
+  .stage * { animation: none; transition: none }
 }

@@ -1,0 +1,84 @@
+// All that the class knows about the living thing in the center.
+import ./classroom
+import ./feeding { Feeding, Side }
+import ./food_web { Id, Link }
+import ./portrait { NameOf, PortraitOf }
+import ./seasons
+import ./viewing
+
+pub view SpeciesCard(id: Id) {
+  species = classroom.web.species.get(id) else return
+
+  <article class="species">
+    <header>
+      <PortraitOf id={id}/>
+      <hgroup><h2 class="typed">{species.name}</h2><p>{species.habitat.label}</p></hgroup>
+    </header>
+    <LocalNames id={id}/>
+    <Neighbors id={id} side={:food}/>
+    <Neighbors id={id} side={:eaters}/>
+  </article>
+}
+
+view LocalNames(id: Id) {
+  live names = classroom.web.names_for(:species(id))
+
+  <section class="names">
+    <header><h3>"Local names"</h3></header>
+    if @names.is_empty() { <p class="muted">"None yet. Who could you ask?"</p> }
+    for _, name in @names {
+      <div class="entry">
+        <div>
+          <p class="typed name">{name.text}</p>
+          <small>"Who told us: " <span class="typed source">{name.source}</span></small>
+        </div>
+      </div>
+    }
+  </section>
+}
+
+view Neighbors(id: Id, side: Side) {
+  live now = feeding.neighbors(classroom.web, viewing.season, id, side)
+  live later = feeding.neighbors_out_of_season(classroom.web, viewing.season, id, side)
+  live title = if side == :food { "What they eat" } else { "Who eats them" }
+
+  <section data-side={side.name}>
+    <header><h3>"{@title} {viewing.season.during}"</h3></header>
+    if @now.is_empty() { <p class="muted">"Nothing is recorded for this season."</p> }
+    <ul class="now">
+      for other in @now {
+        <Neighbor id={other} pair={feeding.pair_with(id, other, side)}/>
+      }
+    </ul>
+    if not @later.is_empty() {
+      <h4>"Only in other seasons"</h4>
+      <ul class="later">
+        for other in @later {
+          <Neighbor id={other} pair={feeding.pair_with(id, other, side)}/>
+        }
+      </ul>
+    }
+  </section>
+}
+
+view Neighbor(id: Id, pair: Feeding) {
+  <li>
+    <PortraitOf id={id}/>
+    <div>
+      <button class="link" aria-label="Center {classroom.name_of(id)}" on.click={viewing.visit(id)}>
+        <NameOf id={id}/>
+      </button>
+      for _, link in feeding.links_of(classroom.web, pair) { <Telling link={link}/> }
+    </div>
+  </li>
+}
+
+view Telling(link: Link) {
+  <div class="entry">
+    <div>
+      <small class="when">{seasons.describe(link.seasons)}</small>
+      if not link.note.is_empty() { <p class="typed note">{link.note}</p> }
+      <small>"Who told us: " <span class="typed source">{link.source}</span></small>
+    </div>
+  </div>
+}

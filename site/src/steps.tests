@@ -1,0 +1,16 @@
+// What the page tests share.
+import test_tabs { BrowserTab, css, open_tab }
+
+pub fn open_in(season: Str) -> BrowserTab {
+  tab = open_tab("/")
+  tab.click(season)
+  tab
+}
+
+pub fn has_arrow(tab: BrowserTab, food: Str, eater: Str) -> Bool {
+  tab.count(css(".arrow[data-food={food}][data-eater={eater}]")) == 1
+}
+
+pub fn tokens(tab: BrowserTab) -> List<Text> { tab.texts(css(".token b")) }
+
+pub fn trail(tab: BrowserTab) -> List<Text> { tab.texts(css(".trail li b")) }

@@ -1,0 +1,20 @@
+// What's beside the whole web: the season, and how to begin.
+import ./classroom
+import ./viewing
+
+pub view Welcome() {
+  live link_count = viewing.pairs.size.with_noun("feeding link", "feeding links")
+  live species_count = classroom.web.species.size.with_noun("living thing", "living things")
+
+  <article class="stack">
+    <hgroup>
+      <h2>"The web {viewing.season.during}"</h2>
+      <p class="totals">"{@species_count}, and {@link_count} this season"</p>
+    </hgroup>
+    <p>
+      "Each arrow goes from food to whoever eats it. Anything gray has no link this season. "
+      <b>"Choose an animal"</b>
+      " to put it in the center, with its food and its predators."
+    </p>
+  </article>
+}
