@@ -31,3 +31,31 @@
   &[data-habitat="land"] { background: #e8e2b4 }
   &[data-habitat="ice"] { background: #cfe1f7 }
 }
+
+/* Each verdict has a color, for its mark, its words and its background. */
+[data-tone] {
+  --tone-text: light-dark(var(--tone), color-mix(in srgb, var(--tone) 45%, white));
+  --tone-wash: color-mix(in srgb, var(--tone) 12%, transparent);
+}
+
+[data-tone="rise"] { --tone: #0b7350 }
+[data-tone="fall"] { --tone: #b4430b }
+[data-tone="uncertain"] { --tone: #7a3cc2 }
+[data-tone="no_route"] { --tone: #5d6975 }
+
+/* A button with a portrait and a name. */
+button.pill {
+  --portrait-size: 1.9rem;
+  display: flex;
+  align-items: center;
+  gap: 6px;
+  width: auto;
+  padding: 2px 10px 2px 2px;
+  border: 1px solid var(--border);
+  border-radius: 99px;
+  background: var(--card);
+  color: var(--foreground);
+  font-size: 0.85rem;
+
+  &:hover, &[aria-current="true"] { border-color: var(--primary); background: var(--accent) }
+}

@@ -9,10 +9,12 @@ h1 {
   span { color: var(--primary-text) }
 }
 
+main :global([role="tabpanel"]) { padding: 0 }
+
 /* The picture is as large as it can be while it fits the window's height. */
 .workspace {
   display: grid;
-  grid-template-columns: minmax(0, max(640px, (100dvh - 178px) * 1200 / 760)) minmax(370px, 1fr);
+  grid-template-columns: minmax(0, max(640px, (100dvh - 178px) * 1200 / 760)) minmax(420px, 1fr);
   gap: 18px;
   align-items: start;
 }

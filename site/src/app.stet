@@ -1,5 +1,7 @@
 // An Arctic food web that a class builds, and then asks questions of.
 import site
+import widgets/tabs
+import ./question_panel { QuestionPanel }
 import ./season_bar { SeasonBar }
 import ./species_card { SpeciesCard }
 import ./stage { Stage }
@@ -14,16 +16,35 @@ view Page() {
   <div class="page">
     <header>
       <h1>"Who Eats Whom " <span>"Up North"</span></h1>
+      <tabs.Tabs
+        id="screens"
+        aria-label="Screens"
+        items={viewing.Screen.all}
+        selected={viewing.screen}
+        on.select={viewing.show(value)}
+      >
+        view label(screen) { {screen.label} }
+      </tabs.Tabs>
     </header>
-    <main class="workspace">
-      <section class="picture" aria-label="Picture">
-        <SeasonBar/>
-        <Stage/>
-        <TrailBar/>
-      </section>
-      <aside aria-label="Details" tabindex="-1">
-        if viewing.center is some(id) { <SpeciesCard key={id} id={id}/> } else { <Welcome/> }
-      </aside>
-    </main>
+    <main><tabs.Panel id="screens"><Workspace/></tabs.Panel></main>
+  </div>
+}
+
+view Workspace() {
+  <div class="workspace">
+    <section class="picture" aria-label="Picture">
+      <SeasonBar/>
+      <Stage/>
+      <TrailBar/>
+    </section>
+    <aside aria-label="Details" tabindex="-1">
+      if viewing.screen == :what_if {
+        <QuestionPanel/>
+      } else if viewing.center is some(id) {
+        <SpeciesCard key={id} id={id}/>
+      } else {
+        <Welcome/>
+      }
+    </aside>
   </div>
 }

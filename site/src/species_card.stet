@@ -1,9 +1,12 @@
 // All that the class knows about the living thing in the center.
+import ./answers { Change, Shift }
 import ./classroom
 import ./feeding { Feeding, Side }
 import ./food_web { Id, Link }
 import ./portrait { NameOf, PortraitOf }
+import ./question_panel { VerdictCard }
 import ./seasons
+import ./verdicts { ShiftMark }
 import ./viewing
 
 pub view SpeciesCard(id: Id) {
@@ -14,10 +17,31 @@ pub view SpeciesCard(id: Id) {
       <PortraitOf id={id}/>
       <hgroup><h2 class="typed">{species.name}</h2><p>{species.habitat.label}</p></hgroup>
     </header>
+    if viewing.trail.target() == id { <CarriedQuestion id={id}/> }
+    <div class="suppose">
+      for shift in Shift.all {
+        <button on.click={viewing.ask(Change { species: id, shift }, id)}>
+          <ShiftMark shift={shift}/>
+          "What if {shift.name}?"
+        </button>
+      }
+    </div>
     <LocalNames id={id}/>
     <Neighbors id={id} side={:food}/>
     <Neighbors id={id} side={:eaters}/>
   </article>
+}
+
+view CarriedQuestion(id: Id) {
+  change = viewing.trail.change() else return
+
+  <section>
+    <header>
+      <h3 class="typed">"With {change.shift.name} {classroom.name_of(change.species)}"</h3>
+      <button class="small" on.click={viewing.show(:what_if)}>"See why"</button>
+    </header>
+    <VerdictCard target={id}/>
+  </section>
 }
 
 view LocalNames(id: Id) {

@@ -44,12 +44,33 @@ svg { position: absolute; inset: 0; width: 100%; height: 100% }
   padding: 0;
   border-radius: 50%;
   translate: -50% -50%;
-  box-shadow: 0 0 0 calc(3 * var(--unit)) var(--rim, white), 0 3px 10px rgb(0 10 30 / 0.45);
+  box-shadow: 0 0 0 calc(var(--rim-width, 3) * var(--unit)) var(--rim, white), 0 3px 10px rgb(0 10 30 / 0.45);
   animation: appear 0.5s;
   transition: left 0.5s, top 0.5s, scale 0.5s, opacity 0.3s;
 
   &:hover { --rim: #ffd966; z-index: 1 }
+  &.here { --rim: #ffd966; --rim-width: 6 }
   &.resting { filter: grayscale(1); opacity: 0.7 }
+}
+
+.token :global(.mark), .supposed {
+  --mark-size: calc(32 * var(--unit));
+  position: absolute;
+  box-shadow: 0 0 0 calc(2 * var(--unit)) white;
+}
+
+.token :global(.mark) { top: -10%; right: -16% }
+
+.supposed {
+  bottom: 88%;
+  left: 50%;
+  translate: -50%;
+  padding: 0 calc(10 * var(--unit));
+  border-radius: 99px;
+  background: #ffd966;
+  color: var(--ink);
+  font-size: calc(16 * var(--unit));
+  font-weight: 700;
 }
 
 .label {

@@ -9,7 +9,9 @@ import ./food_web { Id }
 import ./layout { Frame, Token }
 import ./portrait { Portrait }
 import ./scenery { Scenery }
+import ./verdicts { VerdictMark }
 import ./viewing
+import ./wording
 
 var frame = frame_for_window()
 
@@ -103,12 +105,16 @@ view ArrowLine(arrow: Arrow) {
 }
 
 view SpeciesToken(id: Id, token: Token) {
+  live verdict = viewing.answers.get(id)?.verdict() else :no_route
+
   species = classroom.web.species.get(id) else return
 
   <button
     class="plain token"
     class.resting={id != viewing.center and not viewing.pairs.keys().any(pair => pair.involves(id))}
+    class.here={viewing.screen == :what_if and id == viewing.trail.target()}
     aria-label={species.name}
+    aria-description={if @verdict == :no_route { none } else { wording.verdict_label(@verdict) }}
     style.left="{token.center.x / @frame.width * 100.0}%"
     style.top="{token.center.y / @frame.height * 100.0}%"
     style.scale={token.scale}
@@ -121,5 +127,10 @@ view SpeciesToken(id: Id, token: Token) {
         <small class="typed">{name}</small>
       }
     </span>
+    if viewing.trail.change() is some(change) and change.species == id {
+      <span class="supposed">{wording.shift_label(change.shift)}</span>
+    } else if @verdict != :no_route {
+      <VerdictMark verdict={@verdict}/>
+    }
   </button>
 }

@@ -14,3 +14,11 @@ pub fn has_arrow(tab: BrowserTab, food: Str, eater: Str) -> Bool {
 pub fn tokens(tab: BrowserTab) -> List<Text> { tab.texts(css(".token b")) }
 
 pub fn trail(tab: BrowserTab) -> List<Text> { tab.texts(css(".trail li b")) }
+
+pub fn ask(tab: BrowserTab, start: Str, target: Str) {
+  tab.click("What if?")
+  tab.type("What changes", start)
+  tab.type("Who is affected", target)
+}
+
+pub fn verdict(tab: BrowserTab) -> List<Text> { tab.texts(css(".verdict h2, .verdict p")) }

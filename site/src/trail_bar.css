@@ -12,19 +12,6 @@ ol { display: flex; flex: 1; flex-wrap: wrap; gap: 4px 0; margin: 0; padding: 0;
 li { display: flex; align-items: center; margin: 0 }
 li + li::before { content: ""; width: 18px; margin-inline: 3px; border-top: 3px dotted var(--input) }
 
-li button {
-  --portrait-size: 1.9rem;
-  display: flex;
-  align-items: center;
-  gap: 6px;
-  padding: 2px 10px 2px 2px;
-  border: 1px solid var(--border);
-  border-radius: 99px;
-  font-size: 0.85rem;
-
-  &:hover, &[aria-current="true"] { border-color: var(--primary); background: var(--accent) }
-}
-
 @media (max-width: 700px) {
   .trail { flex-wrap: wrap; justify-content: space-between }
   ol { order: 1; flex-basis: 100% }

@@ -1,5 +1,6 @@
 // What's beside the whole web: the season, and how to begin.
 import ./classroom
+import ./question_panel { Examples }
 import ./viewing
 
 pub view Welcome() {
@@ -16,5 +17,6 @@ pub view Welcome() {
       <b>"Choose an animal"</b>
       " to put it in the center, with its food and its predators."
     </p>
+    <Examples/>
   </article>
 }
