@@ -4,6 +4,7 @@ import ./answers { Change, Shift, Verdict }
 import ./classroom
 import ./food_web { Id }
 import ./portrait { NameOf, PortraitOf }
+import ./route_cards { RouteCards }
 import ./routes { Reach }
 import ./verdicts { VerdictMark }
 import ./viewing
@@ -14,6 +15,7 @@ pub view QuestionPanel() {
     <QuestionForm/>
     if viewing.trail.target() is some(target) {
       <VerdictCard target={target}/>
+      <RouteCards/>
     } else if viewing.question is not none {
       <Everyone/>
     } else {

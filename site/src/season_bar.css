@@ -5,6 +5,7 @@
 }
 
 button {
+  position: relative;
   display: grid;
   align-content: start;
   padding: 5px 4px;
@@ -23,6 +24,14 @@ button {
   &[data-season="summer"] { --tint: #447a2b }
   &[data-season="early_fall"] { --tint: #ab5120 }
   &[data-season="freeze_up"] { --tint: #7d4a8c }
+}
+
+button :global(.mark) {
+  --mark-size: 1.25rem;
+  position: absolute;
+  top: -11px;
+  right: 4px;
+  box-shadow: 0 0 0 2px var(--background);
 }
 
 small { color: inherit; font-size: 0.72rem; max-height: 2.6em; overflow: hidden }

@@ -30,7 +30,23 @@ svg { position: absolute; inset: 0; width: 100%; height: 100% }
   .edge { stroke: rgb(10 22 40 / 0.5); stroke-width: calc(var(--width) + 2.4px) }
   .line { stroke: var(--color); stroke-width: var(--width) }
   .head { fill: var(--color); stroke: rgb(10 22 40 / 0.6); stroke-width: 1.2 }
+
+  &.faint { opacity: 0.25 }
+  &:has(.travel) { --color: #13283c; --width: 11px }
+  &:has(.travel) .head { fill: white; d: path("M10 0L-13 -12L-9 0L-13 12Z") }
 }
+
+/* The dashes travel the way that the change does, which may be against the arrow. */
+.travel {
+  stroke-width: 7;
+  animation: travel 1.1s linear infinite;
+
+  &[data-tone="fall"] { stroke: #ff9d57; stroke-dasharray: 15 13 }
+  &[data-tone="rise"] { stroke: #6ff0b8; stroke-dasharray: 0 14 }
+  &[data-way="to_food"] { animation-direction: reverse }
+}
+
+@keyframes travel { to { stroke-dashoffset: -28 } }
 
 @keyframes appear { from { opacity: 0 } }
 
@@ -51,6 +67,7 @@ svg { position: absolute; inset: 0; width: 100%; height: 100% }
   &:hover { --rim: #ffd966; z-index: 1 }
   &.here { --rim: #ffd966; --rim-width: 6 }
   &.resting { filter: grayscale(1); opacity: 0.7 }
+  &.faint:not(:hover, :focus-visible) { opacity: 0.6 }
 }
 
 .token :global(.mark), .supposed {
@@ -115,5 +132,5 @@ svg { position: absolute; inset: 0; width: 100%; height: 100% }
 .stage[data-frame="tall"] .captions { padding-bottom: calc(84 * var(--unit)) }
 
 @media (prefers-reduced-motion: reduce) {
-  .stage * { animation: none; transition: none }
+  .stage * { animation: none !important; transition: none }
 }

@@ -4,12 +4,13 @@ import icons { Icon }
 import extra/zoomable { Zoomable }
 import ./arrows { Arrow }
 import ./classroom
+import ./comparing
 import ./feeding
 import ./food_web { Id }
 import ./layout { Frame, Token }
 import ./portrait { Portrait }
 import ./scenery { Scenery }
-import ./verdicts { VerdictMark }
+import ./verdicts { VerdictMark, tone_of }
 import ./viewing
 import ./wording
 
@@ -92,10 +93,26 @@ view Captions(id: Id) {
 
 view ArrowLine(arrow: Arrow) {
   live tip = arrow.curve.end
+  live lit = comparing.lit_steps.filter(((step, _)) => {
+    step.eater() == arrow.pair.eater and step.food() == arrow.pair.food
+  })
 
-  <g class="arrow" data-food={arrow.pair.food} data-eater={arrow.pair.eater}>
+  <g
+    class="arrow"
+    class.faint={@lit.is_empty() and not comparing.lit_steps.is_empty()}
+    data-food={arrow.pair.food}
+    data-eater={arrow.pair.eater}
+  >
     <path class="edge" d={arrow.curve.path()}/>
     <path class="line" d={arrow.curve.path()}/>
+    for (step, toward) in @lit key toward {
+      <path
+        class="travel"
+        data-tone={tone_of(toward)}
+        data-way={step.way.name}
+        d={arrow.curve.path()}
+      />
+    }
     <path
       class="head"
       d="M4 0L-11 -7L-8 0L-11 7Z"
@@ -106,12 +123,15 @@ view ArrowLine(arrow: Arrow) {
 
 view SpeciesToken(id: Id, token: Token) {
   live verdict = viewing.answers.get(id)?.verdict() else :no_route
+  live is_off_route = not comparing.lit_steps.is_empty()
+    and comparing.lit_steps.all(((step, _)) => step.from != id and step.to != id)
 
   species = classroom.web.species.get(id) else return
 
   <button
     class="plain token"
     class.resting={id != viewing.center and not viewing.pairs.keys().any(pair => pair.involves(id))}
+    class.faint={@is_off_route}
     class.here={viewing.screen == :what_if and id == viewing.trail.target()}
     aria-label={species.name}
     aria-description={if @verdict == :no_route { none } else { wording.verdict_label(@verdict) }}

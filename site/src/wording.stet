@@ -1,5 +1,6 @@
 // The sentences that explain an answer. A name is only ever put in whole, as it was typed.
 import ./answers { Answer, Shift, Verdict }
+import ./routes { Way }
 
 pub table shift_label(shift: Shift) -> Str {
   :fewer => "Fewer"
@@ -33,3 +34,20 @@ fn agreeing(count: Int) -> Text {
 }
 
 fn leading(count: Int) -> Text { count.with_noun("route leads", "routes lead") }
+
+// Explains why crossing one link leads to `shift` at its far end.
+pub fn reason(way: Way, shift: Shift, eater: Str, food: Str) -> Text {
+  effect = match (way, shift) {
+    (:to_eater, :fewer) => "they would have less food"
+    (:to_eater, :more) => "they would have more food"
+    (:to_food, :fewer) => "more {food} would get eaten"
+    (:to_food, :more) => "fewer {food} would get eaten"
+  }
+
+  "{eater} eat {food}, so {effect}."
+}
+
+// Names a route by the living things between its ends.
+pub fn way_through(names: [Text]) -> Text {
+  if names.is_empty() { "Directly" } else { "Through {names.join(", then ")}" }
+}

@@ -1,0 +1,58 @@
+p, h3 { margin: 0 }
+.disagreement { font-size: 0.9rem }
+
+.routes { display: grid; align-items: start; grid-auto-columns: minmax(0, 1fr); grid-auto-flow: column; gap: 8px }
+
+.route {
+  display: grid;
+  grid-template-columns: minmax(0, 1fr);
+  align-content: start;
+  gap: 8px;
+  padding: 8px;
+  border-top: 4px solid var(--tone);
+  border-radius: 10px;
+  background: var(--tone-wash);
+}
+
+h3 { color: var(--tone-text); font-size: 0.95rem }
+ol, li { margin: 0; padding: 0; list-style: none }
+
+.stop {
+  --portrait-size: 2.1rem;
+  --mark-size: 1.2rem;
+  display: flex;
+  align-items: center;
+  gap: 6px;
+  padding: 2px 6px 2px 2px;
+  border-radius: 1.2rem;
+  background: var(--card);
+  font-size: 0.85rem;
+  line-height: 1.15;
+
+  b { flex: 1; min-width: 0 }
+  &.clash { outline: 2.5px solid #9a63dc }
+}
+
+.reason {
+  margin-inline-start: 1.05rem;
+  padding: 6px 0 6px 9px;
+  border-inline-start: 3px dotted var(--tone);
+  font-size: 0.83rem;
+  line-height: 1.3;
+}
+
+small { display: block; color: var(--muted-foreground); font-size: 0.75rem }
+
+.alternatives { display: grid; gap: 4px; max-height: 14rem; overflow-y: auto }
+
+.alternatives button {
+  padding: 4px 8px;
+  border: 1px solid var(--border);
+  border-radius: 8px;
+  background: var(--card);
+  font-size: 0.8rem;
+  line-height: 1.25;
+  text-align: start;
+
+  &[aria-pressed="true"] { border-color: var(--tone); background: var(--tone); color: white }
+}
