@@ -1,10 +1,15 @@
 // An Arctic food web that a class builds, and then asks questions of.
 import site
+import widgets/dialog
 import widgets/tabs
+import widgets/tooltips
+import ./editing
 import ./question_panel { QuestionPanel }
 import ./season_bar { SeasonBar }
 import ./species_card { SpeciesCard }
+import ./species_form { SpeciesForm }
 import ./stage { Stage }
+import ./toolbar { Toolbar }
 import ./trail_bar { TrailBar }
 import ./viewing
 import ./welcome { Welcome }
@@ -25,8 +30,15 @@ view Page() {
       >
         view label(screen) { {screen.label} }
       </tabs.Tabs>
+      <Toolbar/>
     </header>
     <main><tabs.Panel id="screens"><Workspace/></tabs.Panel></main>
+    match editing.form {
+      some(:species(id)) => <SpeciesForm key={id} id={id}/>
+      none => {}
+    }
+    <dialog.ConfirmDialog/>
+    <tooltips.Tooltips/>
   </div>
 }
 

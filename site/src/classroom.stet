@@ -1,11 +1,44 @@
 // The class's web, which is saved in the browser. Other files change it only through this one.
 import storage
-import ./food_web { Id }
+import extra/undo
+import ./food_web { FoodWeb, Id }
+import ./species { Species }
 import ./starter
 
-// The unsent area outlasts a browser that's killed, as a classroom laptop's may be.
-live store = storage.slot("food-web", starter.web(), area: :unsent)
+// The unsent area outlasts a browser that's killed, as a classroom laptop's may be. The history
+// goes when another tab saves, since Undo would erase that tab's work.
+live store =
+  storage.slot("food-web", starter.web(), area: :unsent, on.outside_change: @history.clear())
+
+var history = undo.History<FoodWeb>.new(200)
 
 pub live web = @store.value
+pub live can_undo = @history.can_undo()
+pub live can_redo = @history.can_redo()
 
 pub fn name_of(id: Id) -> Text { @web.species.get(id)?.name else "" }
+
+pub fn put_species(id: Id, species: Species) { change(it => it.put_species(id, species)) }
+
+pub fn remove_species(id: Id) { change(it => it.remove_species(id)) }
+
+// Saves a change, as one step for Undo.
+fn change<E>(make_change: pure fn(edit FoodWeb) fails E) fails E {
+  before = @store.change(saved => {
+    was = copy saved
+    make_change(edit saved)
+    was
+  })
+
+  if before != @web { @history.record(before) }
+}
+
+pub fn undo() {
+  var restored = copy @web
+  if @history.undo(edit restored) { @store.set(restored) }
+}
+
+pub fn redo() {
+  var restored = copy @web
+  if @history.redo(edit restored) { @store.set(restored) }
+}

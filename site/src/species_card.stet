@@ -1,8 +1,10 @@
 // All that the class knows about the living thing in the center.
 import ./answers { Change, Shift }
 import ./classroom
+import ./editing
 import ./feeding { Feeding, Side }
 import ./food_web { Id, Link }
+import ./form_parts { ChangeButton }
 import ./portrait { NameOf, PortraitOf }
 import ./question_panel { VerdictCard }
 import ./seasons
@@ -16,6 +18,7 @@ pub view SpeciesCard(id: Id) {
     <header>
       <PortraitOf id={id}/>
       <hgroup><h2 class="typed">{species.name}</h2><p>{species.habitat.label}</p></hgroup>
+      <ChangeButton what={species.name} on.click={editing.open(:species(id))}/>
     </header>
     if viewing.trail.target() == id { <CarriedQuestion id={id}/> }
     <div class="suppose">

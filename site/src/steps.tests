@@ -22,3 +22,17 @@ pub fn ask(tab: BrowserTab, start: Str, target: Str) {
 }
 
 pub fn verdict(tab: BrowserTab) -> List<Text> { tab.texts(css(".verdict h2, .verdict p")) }
+
+pub fn add_species(tab: BrowserTab, name: Str) {
+  tab.click("Add a living thing")
+  tab.type("Name", name)
+  tab.click("Save")
+}
+
+pub fn remove_species(tab: BrowserTab, name: Str) {
+  tab.click("Change {name}")
+  tab.click("Remove")
+  tab.click("Yes, remove")
+}
+
+pub fn problem(tab: BrowserTab) -> List<Text> { tab.texts(css("dialog [role=alert]")) }

@@ -1,0 +1,1 @@
+.toolbar { --gap: 6px; margin-inline-start: auto }
