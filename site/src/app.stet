@@ -2,8 +2,10 @@
 import site
 import widgets/dialog
 import widgets/tabs
+import widgets/toasts
 import widgets/tooltips
 import ./editing
+import ./link_form { LinkForm }
 import ./question_panel { QuestionPanel }
 import ./season_bar { SeasonBar }
 import ./species_card { SpeciesCard }
@@ -35,9 +37,11 @@ view Page() {
     <main><tabs.Panel id="screens"><Workspace/></tabs.Panel></main>
     match editing.form {
       some(:species(id)) => <SpeciesForm key={id} id={id}/>
+      some(:link(id, pair)) => <LinkForm key={id} id={id} pair={pair}/>
       none => {}
     }
     <dialog.ConfirmDialog/>
+    <toasts.ToastList/>
     <tooltips.Tooltips/>
   </div>
 }

@@ -1,7 +1,7 @@
 // The class's web, which is saved in the browser. Other files change it only through this one.
 import storage
 import extra/undo
-import ./food_web { FoodWeb, Id }
+import ./food_web { FoodWeb, Id, Link }
 import ./species { Species }
 import ./starter
 
@@ -21,6 +21,10 @@ pub fn name_of(id: Id) -> Text { @web.species.get(id)?.name else "" }
 pub fn put_species(id: Id, species: Species) { change(it => it.put_species(id, species)) }
 
 pub fn remove_species(id: Id) { change(it => it.remove_species(id)) }
+
+pub fn put_link(id: Id, link: Link) { change(it => it.put_link(id, link)) }
+
+pub fn remove_link(id: Id) { change(it => it.remove_link(id)) }
 
 // Saves a change, as one step for Undo.
 fn change<E>(make_change: pure fn(edit FoodWeb) fails E) fails E {

@@ -1,9 +1,10 @@
 // Which form is open. A form for something new gets its id as it opens, so that sending it twice
 // can't add it twice.
 import page
+import ./feeding { Feeding }
 import ./food_web { Id }
 
-pub type Form = species(Id)
+pub type Form = species(Id) | link(Id, Feeding)
 
 pub var form: Form? = none
 
@@ -12,3 +13,5 @@ pub fn open(chosen: Form) { @form = chosen }
 pub fn close() { @form = none }
 
 pub fn add_species() { open(:species(page.uuid())) }
+
+pub fn add_link(pair: Feeding) { open(:link(page.uuid(), pair)) }

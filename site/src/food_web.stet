@@ -122,3 +122,9 @@ pub fn FoodWeb.names_for(self, subject: Subject) -> Map<Id, LocalName> {
   found.retain((_, name) => name.subject == subject)
   found
 }
+
+// Everyone who has told the class something. Two spellings are two sources, since neither is ours
+// to correct.
+pub fn FoodWeb.sources(self) -> List<Text> {
+  Set.of(@names.values().map(name => name.source) + @links.values().map(link => link.source)).keys()
+}

@@ -1,8 +1,8 @@
 // The question, written as a sentence with blanks to fill, and its answer.
-import locale
 import ./answers { Change, Shift, Verdict }
 import ./classroom
 import ./food_web { Id }
+import ./form_parts { SpeciesOptions }
 import ./portrait { NameOf, PortraitOf }
 import ./route_cards { RouteCards }
 import ./routes { Reach }
@@ -40,7 +40,6 @@ view QuestionForm() {
         for shift in Shift.all { <option value={shift.name}>{shift.name}</option> }
       </select>
       <select aria-label="What changes" value={@start} on.change={viewing.choose_start(value)}>
-        <option value="" disabled>"choose…"</option>
         <SpeciesOptions/>
       </select>
     </div>
@@ -52,8 +51,7 @@ view QuestionForm() {
         value={@target}
         on.change={viewing.visit(if value.is_empty() { @start } else { value })}
       >
-        <option value="">"everyone"</option>
-        <SpeciesOptions except={@start}/>
+        <SpeciesOptions nobody="everyone" except={@start}/>
       </select>
       <span>"{viewing.season.during}?"</span>
     </div>
@@ -72,17 +70,6 @@ view QuestionForm() {
       }
     </div>
   </div>
-}
-
-pub view SpeciesOptions(except: Str = "") {
-  live ids = in_name_order(classroom.web.species.keys().filter(id => id != except))
-
-  for id in @ids { <option value={id}>{classroom.name_of(id)}</option> }
-}
-
-fn in_name_order(take ids: List<Id>) -> List<Id> {
-  locale.sort_by(edit ids, id => classroom.name_of(id))
-  ids
 }
 
 pub view VerdictCard(target: Id) {

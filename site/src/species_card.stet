@@ -4,7 +4,8 @@ import ./classroom
 import ./editing
 import ./feeding { Feeding, Side }
 import ./food_web { Id, Link }
-import ./form_parts { ChangeButton }
+import ./form_parts { AddButton, ChangeButton }
+import ./link_form { ChangeLinkButton }
 import ./portrait { NameOf, PortraitOf }
 import ./question_panel { VerdictCard }
 import ./seasons
@@ -70,7 +71,13 @@ view Neighbors(id: Id, side: Side) {
   live title = if side == :food { "What they eat" } else { "Who eats them" }
 
   <section data-side={side.name}>
-    <header><h3>"{@title} {viewing.season.during}"</h3></header>
+    <header>
+      <h3>"{@title} {viewing.season.during}"</h3>
+      <AddButton
+        what={@title.lower_ascii()}
+        on.click={editing.add_link(feeding.pair_with(id, "", side))}
+      />
+    </header>
     if @now.is_empty() { <p class="muted">"Nothing is recorded for this season."</p> }
     <ul class="now">
       for other in @now {
@@ -95,17 +102,20 @@ view Neighbor(id: Id, pair: Feeding) {
       <button class="link" aria-label="Center {classroom.name_of(id)}" on.click={viewing.visit(id)}>
         <NameOf id={id}/>
       </button>
-      for _, link in feeding.links_of(classroom.web, pair) { <Telling link={link}/> }
+      for link_id, link in feeding.links_of(classroom.web, pair) {
+        <Telling id={link_id} link={link}/>
+      }
     </div>
   </li>
 }
 
-view Telling(link: Link) {
+view Telling(id: Id, link: Link) {
   <div class="entry">
     <div>
       <small class="when">{seasons.describe(link.seasons)}</small>
       if not link.note.is_empty() { <p class="typed note">{link.note}</p> }
       <small>"Who told us: " <span class="typed source">{link.source}</span></small>
     </div>
+    <ChangeLinkButton id={id} link={link}/>
   </div>
 }

@@ -36,3 +36,12 @@ pub fn remove_species(tab: BrowserTab, name: Str) {
 }
 
 pub fn problem(tab: BrowserTab) -> List<Text> { tab.texts(css("dialog [role=alert]")) }
+
+pub fn add_link(tab: BrowserTab, eater: Str, food: Str, seasons: [Str], source: Str) {
+  tab.click("Add a link")
+  tab.type("Who eats", eater)
+  tab.type("What they eat", food)
+  for season in seasons { tab.click(css("dialog :is(label, button)", text: season)) }
+  tab.type("Who told us", source)
+  tab.click("Save")
+}

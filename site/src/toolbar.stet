@@ -2,6 +2,7 @@
 import icons { Icon }
 import ./classroom
 import ./editing
+import ./feeding { Feeding }
 
 pub view Toolbar() {
   <div class="row end toolbar">
@@ -25,6 +26,14 @@ pub view Toolbar() {
     </button>
     <button aria-label="Add a living thing" on.click={editing.add_species()}>
       <Icon name={icons.plus}/>"Living thing"
+    </button>
+    <button
+      class="primary"
+      aria-label="Add a link"
+      on.click={editing.add_link(Feeding { eater: "", food: "" })}
+    >
+      <Icon name={icons.plus}/>
+      "Link"
     </button>
   </div>
 }
