@@ -6,6 +6,7 @@ import widgets/toasts
 import widgets/tooltips
 import ./editing
 import ./link_form { LinkForm }
+import ./local_names { NameForm }
 import ./question_panel { QuestionPanel }
 import ./season_bar { SeasonBar }
 import ./species_card { SpeciesCard }
@@ -38,6 +39,7 @@ view Page() {
     match editing.form {
       some(:species(id)) => <SpeciesForm key={id} id={id}/>
       some(:link(id, pair)) => <LinkForm key={id} id={id} pair={pair}/>
+      some(:name(id, subject)) => <NameForm key={id} id={id} subject={subject}/>
       none => {}
     }
     <dialog.ConfirmDialog/>

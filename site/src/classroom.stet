@@ -1,7 +1,7 @@
 // The class's web, which is saved in the browser. Other files change it only through this one.
 import storage
 import extra/undo
-import ./food_web { FoodWeb, Id, Link }
+import ./food_web { FoodWeb, Id, Link, LocalName, Subject }
 import ./species { Species }
 import ./starter
 
@@ -18,6 +18,13 @@ pub live can_redo = @history.can_redo()
 
 pub fn name_of(id: Id) -> Text { @web.species.get(id)?.name else "" }
 
+pub fn label_of(subject: Subject) -> Text {
+  match subject {
+    :species(id) => name_of(id)
+    :season(season) => season.label
+  }
+}
+
 pub fn put_species(id: Id, species: Species) { change(it => it.put_species(id, species)) }
 
 pub fn remove_species(id: Id) { change(it => it.remove_species(id)) }
@@ -25,6 +32,10 @@ pub fn remove_species(id: Id) { change(it => it.remove_species(id)) }
 pub fn put_link(id: Id, link: Link) { change(it => it.put_link(id, link)) }
 
 pub fn remove_link(id: Id) { change(it => it.remove_link(id)) }
+
+pub fn put_name(id: Id, name: LocalName) { change(it => it.put_name(id, name)) }
+
+pub fn remove_name(id: Id) { change(it => it.remove_name(id)) }
 
 // Saves a change, as one step for Undo.
 fn change<E>(make_change: pure fn(edit FoodWeb) fails E) fails E {

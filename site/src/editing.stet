@@ -2,9 +2,9 @@
 // can't add it twice.
 import page
 import ./feeding { Feeding }
-import ./food_web { Id }
+import ./food_web { Id, Subject }
 
-pub type Form = species(Id) | link(Id, Feeding)
+pub type Form = species(Id) | link(Id, Feeding) | name(Id, Subject)
 
 pub var form: Form? = none
 
@@ -15,3 +15,5 @@ pub fn close() { @form = none }
 pub fn add_species() { open(:species(page.uuid())) }
 
 pub fn add_link(pair: Feeding) { open(:link(page.uuid(), pair)) }
+
+pub fn add_name(subject: Subject) { open(:name(page.uuid(), subject)) }

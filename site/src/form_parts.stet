@@ -4,6 +4,7 @@ import locale
 import text_search
 import widgets/combobox
 import widgets/dialog
+import widgets/floating
 import ./classroom
 import ./editing
 import ./food_web { Id }
@@ -51,7 +52,8 @@ pub view ChangeButton(what: Str, ...button) {
   </button>
 }
 
-// Earlier sources are offered, so that one person needn't end up with several spellings.
+// Earlier sources are offered, so that one person needn't end up with several spellings. The list
+// opens upward, where it can't take a click that was meant for Save.
 pub view SourceField(edit source: Text) {
   live offered =
     classroom.web.sources().filter(it => it != @source and text_search.contains(it, @source))
@@ -62,6 +64,7 @@ pub view SourceField(edit source: Text) {
       text={@source}
       options={@offered}
       no_options=""
+      placement={floating.Placement { side: :top }}
       placeholder="A person, a book or a lesson"
       autocapitalize="off"
       autocorrect="off"

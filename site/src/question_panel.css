@@ -37,6 +37,7 @@ h3 { display: flex; align-items: center; gap: 8px; color: var(--tone-text); font
 .examples button {
   display: flex;
   align-items: center;
+  justify-content: start;
   padding: 8px 10px;
   border: 1px solid var(--border);
   border-radius: 12px;

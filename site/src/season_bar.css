@@ -1,6 +1,6 @@
 .seasons {
   display: grid;
-  grid-template-columns: repeat(6, minmax(0, 1fr));
+  grid-template-columns: repeat(6, minmax(0, auto));
   gap: 4px;
 }
 
@@ -34,9 +34,18 @@ button :global(.mark) {
   box-shadow: 0 0 0 2px var(--background);
 }
 
-small { color: inherit; font-size: 0.72rem; max-height: 2.6em; overflow: hidden }
+small.typed {
+  max-width: 14rem;
+  width: 100%;
+  margin-inline: auto;
+  overflow: hidden;
+  color: inherit;
+  font-size: 0.72rem;
+  white-space: pre;
+  text-overflow: ellipsis;
+}
 
 @media (max-width: 700px) {
-  .seasons { grid-template-columns: repeat(3, minmax(0, 1fr)) }
-  small { font-size: 0.62rem }
+  .seasons { grid-template-columns: repeat(3, minmax(0, auto)) }
+  small.typed { font-size: 0.62rem }
 }

@@ -22,5 +22,4 @@ li button.link { text-align: start }
 .entry { display: flex; align-items: start; gap: 6px }
 .entry + .entry { margin-top: 6px }
 small { display: block; color: var(--muted-foreground) }
-.name { font-size: 1.2rem }
 .note { font-size: 0.87rem }

@@ -6,6 +6,7 @@ import ./feeding { Feeding, Side }
 import ./food_web { Id, Link }
 import ./form_parts { AddButton, ChangeButton }
 import ./link_form { ChangeLinkButton }
+import ./local_names { LocalNames }
 import ./portrait { NameOf, PortraitOf }
 import ./question_panel { VerdictCard }
 import ./seasons
@@ -30,7 +31,7 @@ pub view SpeciesCard(id: Id) {
         </button>
       }
     </div>
-    <LocalNames id={id}/>
+    <LocalNames subject={:species(id)} title="Local names"/>
     <Neighbors id={id} side={:food}/>
     <Neighbors id={id} side={:eaters}/>
   </article>
@@ -45,23 +46,6 @@ view CarriedQuestion(id: Id) {
       <button class="small" on.click={viewing.show(:what_if)}>"See why"</button>
     </header>
     <VerdictCard target={id}/>
-  </section>
-}
-
-view LocalNames(id: Id) {
-  live names = classroom.web.names_for(:species(id))
-
-  <section class="names">
-    <header><h3>"Local names"</h3></header>
-    if @names.is_empty() { <p class="muted">"None yet. Who could you ask?"</p> }
-    for _, name in @names {
-      <div class="entry">
-        <div>
-          <p class="typed name">{name.text}</p>
-          <small>"Who told us: " <span class="typed source">{name.source}</span></small>
-        </div>
-      </div>
-    }
   </section>
 }
 

@@ -45,3 +45,10 @@ pub fn add_link(tab: BrowserTab, eater: Str, food: Str, seasons: [Str], source: 
   tab.type("Who told us", source)
   tab.click("Save")
 }
+
+pub fn add_name(tab: BrowserTab, name: Str, source: Str) {
+  tab.click("Add a local name")
+  tab.type("Local name", name)
+  tab.type("Who told us", source)
+  tab.click("Save")
+}

@@ -1,5 +1,6 @@
 // What's beside the whole web: the season, and how to begin.
 import ./classroom
+import ./local_names { LocalNames }
 import ./question_panel { Examples }
 import ./viewing
 
@@ -18,5 +19,6 @@ pub view Welcome() {
       " to put it in the center, with its food and its predators."
     </p>
     <Examples/>
+    <LocalNames subject={:season(viewing.season)} title="Local names for this season"/>
   </article>
 }
