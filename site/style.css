@@ -59,3 +59,9 @@ button.pill {
 
   &:hover, &[aria-current="true"] { border-color: var(--primary); background: var(--accent) }
 }
+
+@keyframes appear { from { opacity: 0 } }
+
+@media (prefers-reduced-motion: reduce) {
+  .stage * { animation: none !important; transition: none !important }
+}

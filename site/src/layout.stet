@@ -16,7 +16,7 @@ pub table Frame | width: F64 | height: F64 {
   tall          | 640.0      | 1060.0
 }
 
-// A token is a round picture with a label under it. These sizes match stage.css.
+// A token is a round picture with a label under it. These sizes match species_token.css.
 const picture_radius = 35.0
 const line_height = 18.0
 const letter_width = 8.6

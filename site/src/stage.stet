@@ -2,17 +2,15 @@
 // living thing.
 import icons { Icon }
 import extra/zoomable { Zoomable }
-import ./arrows { Arrow }
+import ./arrow_line { ArrowLine }
+import ./arrows
 import ./classroom
-import ./comparing
 import ./feeding
 import ./food_web { Id }
-import ./layout { Frame, Token }
-import ./portrait { Portrait }
+import ./layout { Frame }
 import ./scenery { Scenery }
-import ./verdicts { VerdictMark, tone_of }
+import ./species_token { SpeciesToken }
 import ./viewing
-import ./wording
 
 var frame = frame_for_window()
 
@@ -66,7 +64,7 @@ pub view Stage() {
         >
           for arrow in @drawn_arrows { <ArrowLine arrow={arrow}/> }
         </svg>
-        for id, token in @tokens { <SpeciesToken id={id} token={token}/> }
+        for id, token in @tokens { <SpeciesToken id={id} token={token} frame={@frame}/> }
       </div>
     </Zoomable>
     if viewing.center is not none {
@@ -89,68 +87,4 @@ view Captions(id: Id) {
       " {viewing.season.during}"
     </p>
   </div>
-}
-
-view ArrowLine(arrow: Arrow) {
-  live tip = arrow.curve.end
-  live lit = comparing.lit_steps.filter(((step, _)) => {
-    step.eater() == arrow.pair.eater and step.food() == arrow.pair.food
-  })
-
-  <g
-    class="arrow"
-    class.faint={@lit.is_empty() and not comparing.lit_steps.is_empty()}
-    data-food={arrow.pair.food}
-    data-eater={arrow.pair.eater}
-  >
-    <path class="edge" d={arrow.curve.path()}/>
-    <path class="line" d={arrow.curve.path()}/>
-    for (step, toward) in @lit key toward {
-      <path
-        class="travel"
-        data-tone={tone_of(toward)}
-        data-way={step.way.name}
-        d={arrow.curve.path()}
-      />
-    }
-    <path
-      class="head"
-      d="M4 0L-11 -7L-8 0L-11 7Z"
-      transform="translate({@tip.x} {@tip.y}) rotate({arrow.curve.heading()})"
-    />
-  </g>
-}
-
-view SpeciesToken(id: Id, token: Token) {
-  live verdict = viewing.answers.get(id)?.verdict() else :no_route
-  live is_off_route = not comparing.lit_steps.is_empty()
-    and comparing.lit_steps.all(((step, _)) => step.from != id and step.to != id)
-
-  species = classroom.web.species.get(id) else return
-
-  <button
-    class="plain token"
-    class.resting={id != viewing.center and not viewing.pairs.keys().any(pair => pair.involves(id))}
-    class.faint={@is_off_route}
-    class.here={viewing.screen == :what_if and id == viewing.trail.target()}
-    aria-label={species.name}
-    aria-description={if @verdict == :no_route { none } else { wording.verdict_label(@verdict) }}
-    style.left="{token.center.x / @frame.width * 100.0}%"
-    style.top="{token.center.y / @frame.height * 100.0}%"
-    style.scale={token.scale}
-    on.click={viewing.visit(id)}
-  >
-    <Portrait picture={species.picture} habitat={species.habitat}/>
-    <span class="label">
-      <b class="typed">{species.name}</b>
-      if classroom.web.newest_name(:species(id)) is some(name) {
-        <small class="typed">{name}</small>
-      }
-    </span>
-    if viewing.trail.change() is some(change) and change.species == id {
-      <span class="supposed">{wording.shift_label(change.shift)}</span>
-    } else if @verdict != :no_route {
-      <VerdictMark verdict={@verdict}/>
-    }
-  </button>
 }

@@ -1,0 +1,60 @@
+.token {
+  --portrait-size: calc(70 * var(--unit));
+  position: absolute;
+  display: block;
+  width: var(--portrait-size);
+  height: var(--portrait-size);
+  min-height: 0;
+  padding: 0;
+  border-radius: 50%;
+  translate: -50% -50%;
+  box-shadow: 0 0 0 calc(var(--rim-width, 3) * var(--unit)) var(--rim, white), 0 3px 10px rgb(0 10 30 / 0.45);
+  animation: appear 0.5s;
+  transition: left 0.5s, top 0.5s, scale 0.5s, opacity 0.3s;
+
+  &:hover { --rim: #ffd966; z-index: 1 }
+  &.here { --rim: #ffd966; --rim-width: 6 }
+  &.resting { filter: grayscale(1); opacity: 0.7 }
+  &.faint:not(:hover, :focus-visible) { opacity: 0.6 }
+}
+
+.token :global(.mark), .supposed {
+  --mark-size: calc(32 * var(--unit));
+  position: absolute;
+  box-shadow: 0 0 0 calc(2 * var(--unit)) white;
+}
+
+.token :global(.mark) { top: -10%; right: -16% }
+
+.supposed {
+  bottom: 88%;
+  left: 50%;
+  translate: -50%;
+  padding: 0 calc(10 * var(--unit));
+  border-radius: 99px;
+  background: #ffd966;
+  color: var(--ink);
+  font-size: calc(16 * var(--unit));
+  font-weight: 700;
+}
+
+.label {
+  position: absolute;
+  top: calc(100% - 2 * var(--unit));
+  left: 50%;
+  translate: -50%;
+  display: grid;
+  width: max-content;
+  max-width: calc(190 * var(--unit));
+  padding: var(--unit) calc(7 * var(--unit));
+  border-radius: calc(8 * var(--unit));
+  background: rgb(255 255 255 / 0.95);
+  color: var(--ink);
+  font-size: calc(15.5 * var(--unit));
+  line-height: calc(18 * var(--unit));
+  text-align: center;
+
+  /* A name that's too long for its label ends in "…", and is whole on its card. */
+  * { white-space: pre; overflow: hidden; text-overflow: ellipsis }
+  small { color: #34506a; font-size: calc(13 * var(--unit)); line-height: inherit }
+}
