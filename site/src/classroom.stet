@@ -2,7 +2,7 @@
 import storage
 import extra/undo
 import ./food_web { FoodWeb, Id, Link, LocalName, Subject }
-import ./species { Species }
+import ./species { Species, Spot }
 import ./starter
 
 // The unsent area outlasts a browser that's killed, as a classroom laptop's may be. The history
@@ -26,6 +26,8 @@ pub fn label_of(subject: Subject) -> Text {
 }
 
 pub fn put_species(id: Id, species: Species) { change(it => it.put_species(id, species)) }
+
+pub fn move_species(id: Id, spot: Spot) { change(it => it.move_species(id, spot)) }
 
 pub fn remove_species(id: Id) { change(it => it.remove_species(id)) }
 

@@ -53,13 +53,13 @@ pub fn Frame.point_at(self, spot: Spot) -> Point {
   Point { x: F64(spot.x) * @width / 1000.0, y: F64(spot.y) * @height / 1000.0 }
 }
 
-// Everything stands where the class has put it.
-pub fn whole_web(web: FoodWeb, frame: Frame) -> Map<Id, Token> {
+// Everything stands where the class has put it, apart from what it's carrying to a new spot.
+pub fn whole_web(web: FoodWeb, frame: Frame, carried: (Id, Spot)?) -> Map<Id, Token> {
   scale = (roomy_count / max(F64(web.species.size), roomy_count)).sqrt()
-  Map.of(
-    web.species.keys(),
-    id => (id, token(web, id, frame.point_at(web.species[id].spot), scale)),
-  )
+  Map.of(web.species.keys(), id => {
+    spot = if carried is some((held, over)) and held == id { over } else { web.species[id].spot }
+    (id, token(web, id, frame.point_at(spot), scale))
+  })
 }
 
 // One living thing stands in the middle, with its eaters above and its food below. Something that

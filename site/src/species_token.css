@@ -8,11 +8,13 @@
   padding: 0;
   border-radius: 50%;
   translate: -50% -50%;
+  touch-action: none;
   box-shadow: 0 0 0 calc(var(--rim-width, 3) * var(--unit)) var(--rim, white), 0 3px 10px rgb(0 10 30 / 0.45);
   animation: appear 0.5s;
   transition: left 0.5s, top 0.5s, scale 0.5s, opacity 0.3s;
 
   &:hover { --rim: #ffd966; z-index: 1 }
+  &.carried { z-index: 2; cursor: grabbing; transition: none }
   &.here { --rim: #ffd966; --rim-width: 6 }
   &.resting { filter: grayscale(1); opacity: 0.7 }
   &.faint:not(:hover, :focus-visible) { opacity: 0.6 }

@@ -1,6 +1,7 @@
 // One living thing in the picture, with its names and its answer.
 import ./classroom
 import ./comparing
+import ./dragging
 import ./food_web { Id }
 import ./layout { Frame, Token }
 import ./portrait { Portrait }
@@ -19,13 +20,19 @@ pub view SpeciesToken(id: Id, token: Token, frame: Frame) {
     class="plain token"
     class.resting={id != viewing.center and not viewing.pairs.keys().any(pair => pair.involves(id))}
     class.faint={@is_off_route}
+    class.carried={dragging.carried?.0 == id}
     class.here={viewing.screen == :what_if and id == viewing.trail.target()}
     aria-label={species.name}
     aria-description={if @verdict == :no_route { none } else { wording.verdict_label(@verdict) }}
     style.left="{token.center.x / frame.width * 100.0}%"
     style.top="{token.center.y / frame.height * 100.0}%"
     style.scale={token.scale}
-    on.click={viewing.visit(id)}
+    on.click={if not dragging.ends_a_drag(event) { viewing.visit(id) }}
+    on.pointerdown={dragging.pick_up(id, event)}
+    on.pointermove={dragging.follow(event)}
+    on.pointerup={dragging.put_down(event)}
+    on.pointercancel={dragging.cancel()}
+    on.keydown={dragging.move_by_key(id, event)}
   >
     <Portrait picture={species.picture} habitat={species.habitat}/>
     <span class="label">

@@ -1,4 +1,4 @@
-// Finds a place on the landscape for a new living thing.
+// Finds places on the landscape, for a new living thing or one that's moved.
 import ./food_web { FoodWeb }
 import ./layout { Frame }
 import ./species { Habitat, Spot }
@@ -25,4 +25,13 @@ pub fn free_spot(web: FoodWeb, habitat: Habitat) -> Spot {
 fn room_at(web: FoodWeb, spot: Spot) -> F64 {
   point = Frame.wide.point_at(spot)
   web.species.values().map(it => Frame.wide.point_at(it.spot).distance_to(point)).min() else 0.0
+}
+
+// Moves a spot by a share of the picture's width and height, but not so far that its token would
+// leave the picture.
+pub fn shifted(spot: Spot, right: F64, down: F64) -> Spot {
+  Spot {
+    x: (F64(spot.x) + right * 1000.0).round().to_int_clamped(60, 940),
+    y: (F64(spot.y) + down * 1000.0).round().to_int_clamped(80, 900),
+  }
 }

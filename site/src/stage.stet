@@ -5,6 +5,7 @@ import extra/zoomable { Zoomable }
 import ./arrow_line { ArrowLine }
 import ./arrows
 import ./classroom
+import ./dragging
 import ./feeding
 import ./food_web { Id }
 import ./layout { Frame }
@@ -17,7 +18,7 @@ var frame = frame_for_window()
 live tokens = match viewing.center {
   some(id) =>
     layout.centered(classroom.web, @frame, id, neighbors(id, :eaters), neighbors(id, :food))
-  none => layout.whole_web(classroom.web, @frame)
+  none => layout.whole_web(classroom.web, @frame, dragging.carried)
 }
 
 // Around a center, the links between its neighbors would only be in the way.

@@ -16,7 +16,7 @@ pub view Welcome() {
     <p>
       "Each arrow goes from food to whoever eats it. Anything gray has no link this season. "
       <b>"Choose an animal"</b>
-      " to put it in the center, with its food and its predators."
+      " to put it in the center, with its food and its predators, or drag it to tidy the picture."
     </p>
     <Examples/>
     <LocalNames subject={:season(viewing.season)} title="Local names for this season"/>
