@@ -7,6 +7,7 @@ import widgets/tooltips
 import ./editing
 import ./link_form { LinkForm }
 import ./local_names { NameForm }
+import ./notebook { Notebook }
 import ./question_panel { QuestionPanel }
 import ./season_bar { SeasonBar }
 import ./species_card { SpeciesCard }
@@ -35,7 +36,11 @@ view Page() {
       </tabs.Tabs>
       <Toolbar/>
     </header>
-    <main><tabs.Panel id="screens"><Workspace/></tabs.Panel></main>
+    <main>
+      <tabs.Panel id="screens">
+        if viewing.screen == :notebook { <Notebook/> } else { <Workspace/> }
+      </tabs.Panel>
+    </main>
     match editing.form {
       some(:species(id)) => <SpeciesForm key={id} id={id}/>
       some(:link(id, pair)) => <LinkForm key={id} id={id} pair={pair}/>

@@ -11,6 +11,7 @@ import ./trail { Trail }
 pub table Screen | label: Str {
   explore        | "Explore"
   what_if        | "What if?"
+  notebook       | "Notebook"
 }
 
 pub var screen = Screen.explore

@@ -1,0 +1,29 @@
+.notebook {
+  display: grid;
+  grid-template-columns: minmax(0, 1fr);
+  gap: 28px;
+  max-width: 76rem;
+  margin-inline: auto;
+  padding-block: 14px;
+}
+
+h2 { margin: 0 0 10px }
+
+.thanks { display: flex; flex-wrap: wrap; gap: 8px; margin: 0; padding: 0; list-style: none }
+
+.thanks li {
+  display: grid;
+  margin: 0;
+  padding: 8px 14px;
+  border-inline-start: 4px solid var(--primary);
+  border-radius: 8px;
+  background: var(--accent);
+}
+
+small { color: var(--muted-foreground) }
+
+.pictured { --portrait-size: 2rem; display: inline-flex; align-items: center; gap: 8px; vertical-align: middle }
+
+@media screen {
+  .rows { max-height: 60vh }
+}
