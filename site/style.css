@@ -65,3 +65,8 @@ button.pill {
 @media (prefers-reduced-motion: reduce) {
   .stage * { animation: none !important; transition: none !important }
 }
+
+@media print {
+  .stage, .stage *, .mark, .portrait, [data-tone], [aria-pressed] { print-color-adjust: exact }
+  .toolbar, [role="tablist"], button.ghost { display: none }
+}

@@ -31,7 +31,7 @@ aside {
   outline: none;
 }
 
-@media (max-width: 1000px) {
+@media print, (max-width: 1000px) {
   aside { max-height: none }
   .workspace { grid-template-columns: minmax(0, 1fr) }
 }

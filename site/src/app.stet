@@ -4,7 +4,9 @@ import widgets/dialog
 import widgets/tabs
 import widgets/toasts
 import widgets/tooltips
+import ./classroom
 import ./editing
+import ./file_menu { StorageWarnings }
 import ./link_form { LinkForm }
 import ./local_names { NameForm }
 import ./notebook { Notebook }
@@ -21,6 +23,10 @@ import ./welcome { Welcome }
 // The site works from any folder, such as one on a school's own server.
 const config = site.Config { base: "./" }
 
+// Nothing that takes away many people's words at once happens without a yes.
+claim before classroom.replace_web(_) { dialog.confirm returned true }
+claim before classroom.remove_species(_) { dialog.confirm returned true }
+
 view Page() {
   <div class="page">
     <header>
@@ -36,6 +42,7 @@ view Page() {
       </tabs.Tabs>
       <Toolbar/>
     </header>
+    <StorageWarnings/>
     <main>
       <tabs.Panel id="screens">
         if viewing.screen == :notebook { <Notebook/> } else { <Workspace/> }

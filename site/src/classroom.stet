@@ -5,16 +5,27 @@ import ./food_web { FoodWeb, Id, Link, LocalName, Subject }
 import ./species { Species, Spot }
 import ./starter
 
+const storage_key = "food-web"
+
 // The unsent area outlasts a browser that's killed, as a classroom laptop's may be. The history
 // goes when another tab saves, since Undo would erase that tab's work.
-live store =
-  storage.slot("food-web", starter.web(), area: :unsent, on.outside_change: @history.clear())
+live store = storage.slot(
+  storage_key,
+  starter.web(),
+  area: :unsent,
+  shows_notice: false,
+  on.outside_change: @history.clear(),
+)
 
 var history = undo.History<FoodWeb>.new(200)
 
 pub live web = @store.value
 pub live can_undo = @history.can_undo()
 pub live can_redo = @history.can_redo()
+pub live has_save_failed = @store.has_failed
+pub live is_unreadable = @store.is_unreadable
+
+pub fn stored_text() -> Text { Storage.get(:unsent, storage_key) else "" }
 
 pub fn name_of(id: Id) -> Text { @web.species.get(id)?.name else "" }
 
@@ -38,6 +49,8 @@ pub fn remove_link(id: Id) { change(it => it.remove_link(id)) }
 pub fn put_name(id: Id, name: LocalName) { change(it => it.put_name(id, name)) }
 
 pub fn remove_name(id: Id) { change(it => it.remove_name(id)) }
+
+pub fn replace_web(replacement: FoodWeb) { change(it => it = copy replacement) }
 
 // Saves a change, as one step for Undo.
 fn change<E>(make_change: pure fn(edit FoodWeb) fails E) fails E {

@@ -16,10 +16,11 @@ pub data LocalName { subject: Subject, text: Words, source: Words }
 // A link or a name was about a living thing that isn't in the web.
 pub data UnknownSpecies {}
 
+// The fields have no defaults, or any JSON file at all would open as an empty web.
 pub type FoodWeb {
-  pub readonly species: Map<Id, Species> = Map(),
-  pub readonly links: Map<Id, Link> = Map(),
-  pub readonly names: Map<Id, LocalName> = Map(),
+  pub readonly species: Map<Id, Species>,
+  pub readonly links: Map<Id, Link>,
+  pub readonly names: Map<Id, LocalName>,
 }
   claim every _, link in @links { @species.has(link.eater) and @species.has(link.food) }
   claim every _, name in @names {
@@ -28,7 +29,7 @@ pub type FoodWeb {
 
 pub FoodWeb is Json { is_saved = true }
 
-pub fn FoodWeb.empty() -> FoodWeb { FoodWeb {} }
+pub fn FoodWeb.empty() -> FoodWeb { FoodWeb { species: Map(), links: Map(), names: Map() } }
 
 pub fn Link.involves(self, id: Str) -> Bool { @eater == id or @food == id }
 

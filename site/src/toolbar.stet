@@ -3,6 +3,7 @@ import icons { Icon }
 import ./classroom
 import ./editing
 import ./feeding { Feeding }
+import ./file_menu { FileMenu }
 
 pub view Toolbar() {
   <div class="row end toolbar">
@@ -24,6 +25,7 @@ pub view Toolbar() {
     >
       <Icon name={icons.redo_2}/>
     </button>
+    <FileMenu/>
     <button aria-label="Add a living thing" on.click={editing.add_species()}>
       <Icon name={icons.plus}/>"Living thing"
     </button>
