@@ -47,6 +47,7 @@
 button.pill {
   --portrait-size: 1.9rem;
   display: flex;
+  flex: 0 1 auto;
   align-items: center;
   gap: 6px;
   width: auto;

@@ -37,5 +37,5 @@ aside {
 }
 
 @media (max-width: 700px) {
-  .page { padding-inline: 8px }
+  .page { padding-inline: 12px }
 }

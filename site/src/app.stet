@@ -61,13 +61,19 @@ view Page() {
 }
 
 view Workspace() {
+  task scroll_to_top {
+    restart on viewing.screen, viewing.trail.here()
+
+    Window.scroll("details", 0, 0)
+  }
+
   <div class="workspace">
     <section class="picture" aria-label="Picture">
       <SeasonBar/>
       <Stage/>
       <TrailBar/>
     </section>
-    <aside aria-label="Details" tabindex="-1">
+    <aside id="details" aria-label="Details" tabindex="-1">
       if viewing.screen == :what_if {
         <QuestionPanel/>
       } else if viewing.center is some(id) {

@@ -1,5 +1,5 @@
 import test_tabs { css, wait }
-import ./steps { has_arrow, open_in, tokens, trail }
+import ./steps { add_name, ask, has_arrow, open_in, tokens, trail }
 
 with test_tabs
 
@@ -57,4 +57,26 @@ test "the trail remembers the way, and goes back along it" {
   expect tab.texts(css(".species h2")) == ["Ringed seals"]
   tab.click("Clear the trail")
   expect trail(tab).is_empty() and tokens(tab).size == 19
+}
+
+test "each screen fits a phone, even with a very long name" {
+  set_time_limit(120s)
+  tab = open_in("Summer")
+  tab.resize(360, 740)
+  tab.click("Ringed seals")
+  add_name(tab, "ᓇᑦᑎᖅ".repeat(15), "Anaanatsiaq".repeat(6))
+  tab.click("Change Ringed seals")
+  tab.type("Name", "Seals".repeat(12))
+  tab.click("Save")
+  expect not tab.overflows_horizontally(css("html"))
+  ask(tab, "Arctic cod", "Seals".repeat(12))
+  expect not tab.overflows_horizontally(css("html"))
+    and not tab.overflows_horizontally(css("aside"))
+  tab.click("Notebook")
+  expect not tab.overflows_horizontally(css("html"))
+}
+
+test "clicking and typing at random never breaks the page" {
+  set_time_limit(120s)
+  open_in(each("Winter", "Summer")).run_random_steps(60)
 }

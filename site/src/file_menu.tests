@@ -57,8 +57,9 @@ test "when the browser can't save, the page says so, and a copy has the change" 
   tab = open_in("Winter")
   tab.set_storage_full(true)
   add_species(tab, "Ravens")
+  add_species(tab, "Hares")
   tab.click("Save a copy now")
-  expect tab.downloads()[0].body.contains("Ravens")
+  expect tab.downloads()[0].body.contains("Ravens") and tab.downloads()[0].body.contains("Hares")
 }
 
 test "saved text that can't be read is reported, and can be rescued" {

@@ -11,9 +11,9 @@ pub fn Point.toward(self, other: Point, fraction: F64) -> Point {
   Point { x: @x + (other.x - @x) * fraction, y: @y + (other.y - @y) * fraction }
 }
 
-pub table Frame | width: F64 | height: F64 {
-  wide          | 1200.0     | 760.0
-  tall          | 640.0      | 1060.0
+pub table Frame | width: F64 | height: F64 | token_scale: F64 {
+  wide          | 1200.0     | 760.0       | 1.0
+  tall          | 640.0      | 1060.0      | 0.9
 }
 
 // A token is a round picture with a label under it. These sizes match species_token.css.
@@ -44,9 +44,13 @@ pub fn Token.covers(self, point: Point, margin: F64) -> Bool {
   across = (point.x - @center.x).abs() / @scale
   down = (point.y - @center.y) / @scale
   label_bottom = picture_radius + @label_lines * line_height
-  across.hypot(down) < picture_radius + margin
+  (across * across + down * down).sqrt() < picture_radius + margin
     or (across < @label_width / 2.0 + margin
       and picture_radius - margin < down < label_bottom + margin)
+}
+
+pub fn Frame.has(self, point: Point) -> Bool {
+  0.0 <= point.x <= @width and 0.0 <= point.y <= @height
 }
 
 pub fn Frame.point_at(self, spot: Spot) -> Point {
@@ -55,7 +59,7 @@ pub fn Frame.point_at(self, spot: Spot) -> Point {
 
 // Everything stands where the class has put it, apart from what it's carrying to a new spot.
 pub fn whole_web(web: FoodWeb, frame: Frame, carried: (Id, Spot)?) -> Map<Id, Token> {
-  scale = (roomy_count / max(F64(web.species.size), roomy_count)).sqrt()
+  scale = frame.token_scale * (roomy_count / max(F64(web.species.size), roomy_count)).sqrt()
   Map.of(web.species.keys(), id => {
     spot = if carried is some((held, over)) and held == id { over } else { web.species[id].spot }
     (id, token(web, id, frame.point_at(spot), scale))

@@ -16,6 +16,7 @@ pub view QuestionPanel() {
     if viewing.trail.target() is some(target) {
       <VerdictCard target={target}/>
       <RouteCards/>
+      <small class="muted">"The marks on the seasons show this answer through the year."</small>
     } else if viewing.question is not none {
       <Everyone/>
     } else {
@@ -118,7 +119,7 @@ view Group(verdict: Verdict) {
 
 const examples: List<(Change, Id)> = [
   (Change { species: "cod", shift: :fewer }, "seal"),
-  (Change { species: "lemming", shift: :fewer }, "goose"),
+  (Change { species: "lemming", shift: :fewer }, "fox"),
   (Change { species: "wolf", shift: :more }, "lichen"),
 ]
 

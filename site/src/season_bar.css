@@ -46,6 +46,6 @@ small.typed {
 }
 
 @media (max-width: 700px) {
-  .seasons { grid-template-columns: repeat(3, minmax(0, auto)) }
+  .seasons { grid-template-columns: repeat(3, minmax(0, auto)); row-gap: 8px }
   small.typed { font-size: 0.62rem }
 }

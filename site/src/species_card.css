@@ -8,7 +8,8 @@ h2, h3, h4, p { margin: 0 }
 h3 { font-size: 0.95rem }
 h4 { color: var(--muted-foreground); font-size: 0.8rem }
 
-.suppose { display: grid; grid-template-columns: 1fr 1fr; gap: 8px }
+.suppose { display: flex; flex-wrap: wrap; gap: 8px }
+.suppose button { flex: 1 0 auto; padding-inline: 6px }
 
 section { display: grid; gap: 8px; padding-top: 10px; border-top: 1px solid var(--border) }
 

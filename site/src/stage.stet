@@ -26,7 +26,7 @@ live drawn_pairs = Set.of(viewing.pairs.keys().filter(pair => {
   if viewing.center is some(id) { pair.involves(id) } else { true }
 }))
 
-live drawn_arrows = arrows.between(@tokens, @drawn_pairs)
+live drawn_arrows = arrows.between(@tokens, @drawn_pairs, @frame)
 
 fn neighbors(id: Id, side: feeding.Side) -> List<Id> {
   feeding.neighbors(classroom.web, viewing.season, id, side)

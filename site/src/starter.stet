@@ -9,24 +9,24 @@ const word_list = "Starter word list, to check with a speaker"
 
 // A living thing's id is its picture's name.
 const living_things: List<(Picture, Text, Habitat, Thousandths, Thousandths, Text?)> = [
-  (:bear, "Polar bears", :ice, 655, 215, "ᓇᓄᖅ nanuq"),
+  (:bear, "Polar bears", :ice, 680, 200, "ᓇᓄᖅ nanuq"),
   (:seal, "Ringed seals", :ice, 510, 330, "ᓇᑦᑎᖅ nattiq"),
   (:walrus, "Walruses", :ice, 920, 290, "ᐊᐃᕕᖅ aiviq"),
-  (:beluga, "Belugas", :sea, 790, 430, "ᕿᓚᓗᒐᖅ qilalugaq"),
+  (:beluga, "Belugas", :sea, 810, 415, "ᕿᓚᓗᒐᖅ qilalugaq"),
   (:cod, "Arctic cod", :sea, 635, 540, "ᐆᒐᖅ uugaq"),
   (:char, "Arctic char", :sea, 800, 650, "ᐃᖃᓗᒃ iqaluk"),
-  (:amphipod, "Amphipods", :sea, 490, 690, "ᑭᖑᒃ kinguk"),
-  (:copepod, "Copepods", :sea, 625, 850, none),
-  (:algae, "Algae", :sea, 780, 885, none),
-  (:clam, "Clams", :sea, 925, 800, none),
-  (:murre, "Murres", :sky, 815, 90, "ᐊᒃᐸ akpa"),
+  (:amphipod, "Amphipods", :sea, 490, 670, "ᑭᖑᒃ kinguk"),
+  (:copepod, "Copepods", :sea, 595, 865, none),
+  (:algae, "Algae", :sea, 775, 865, none),
+  (:clam, "Clams", :sea, 930, 770, none),
+  (:murre, "Murres", :sky, 835, 90, "ᐊᒃᐸ akpa"),
   (:owl, "Snowy owls", :sky, 205, 95, "ᐅᒃᐱᒃ ukpik"),
   (:fox, "Arctic foxes", :land, 335, 250, "ᑎᕆᒐᓐᓂᐊᖅ tiriganniaq"),
   (:wolf, "Wolves", :land, 85, 310, "ᐊᒪᕈᖅ amaruq"),
   (:lemming, "Lemmings", :land, 210, 460, "ᐊᕕᙵᖅ avinngaq"),
   (:caribou, "Caribou", :land, 80, 590, "ᑐᒃᑐ tuktu"),
   (:goose, "Snow geese", :land, 335, 590, "ᑲᖑᖅ kanguq"),
-  (:plant, "Tundra plants", :land, 235, 800, none),
+  (:plant, "Tundra plants", :land, 255, 800, none),
   (:lichen, "Lichens", :land, 85, 870, none),
 ]
 
