@@ -1,4 +1,4 @@
-import test_tabs { css, wait }
+import test_tabs { css, open_tab, wait }
 import ./steps { add_name, ask, has_arrow, open_in, tokens, trail }
 
 with test_tabs
@@ -14,6 +14,10 @@ test "the picture has an arrow for each link in the chosen season, and no others
   expect tab.count(css(".arrow")) == 21
   expect has_arrow(tab, "amphipod", "seal") and not has_arrow(tab, "seal", "bear")
   expect tab.count(css(".token.resting")) == 0
+}
+
+test "the page opens in the season of the day, which for a test is March 1" {
+  expect open_tab("/").texts(css(".seasons [aria-pressed=true] b")) == ["Early spring"]
 }
 
 test "the totals count this season's links" {

@@ -66,3 +66,16 @@ test "a link to something that another tab has just removed is refused" {
   tab.click("Save")
   expect problem(tab) == ["One of them has just been removed from the web."]
 }
+
+test "a link's source and note are kept exactly as typed" {
+  tab = open_in("Winter")
+  add_link(tab, "Wolves", "Lemmings", ["Winter"], " ᐊᑖᑕ  ataata ")
+  tab.reload()
+  tab.click("Wolves")
+  tab.click(css("li:has(img[src$='lemming.svg']) .entry button"))
+  tab.type("What they said (optional)", " In a lean  year. ")
+  tab.click("Save")
+  tab.click(css("li:has(img[src$='lemming.svg']) .entry button"))
+  expect tab.value("Who told us") == " ᐊᑖᑕ  ataata "
+  expect tab.value("What they said (optional)") == " In a lean  year. "
+}

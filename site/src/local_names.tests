@@ -19,14 +19,15 @@ test "a name and its source are kept exactly as typed, through a reload and a se
   expect tab.count(css(".names .entry")) == 1 and tab.count(css(".name b")) == 0
 }
 
-test "the spaces in a name show on the page" {
+test "the spaces in a name and in its source show on the page" {
   tab = open_in("Winter")
   tab.click("Clams")
-  add_name(tab, "a b", "Anaana")
+  add_name(tab, "a b", "c d")
   narrow = tab.bounding_box(css(".token[aria-label=Clams] .label")).width
-  add_name(tab, "a{" ".repeat(20)}b", "Anaana")
+  add_name(tab, "a{" ".repeat(20)}b", "c{" ".repeat(20)}d")
   expect tab.bounding_box(css(".token[aria-label=Clams] .label")).width > narrow + 10.0
-  expect tab.count(css(".name.typed")) == 2
+  sources = tab.bounding_boxes(css(".names .source"))
+  expect sources[1].width > sources[0].width + 10.0 and tab.count(css(".name.typed")) == 2
 }
 
 test "every name is listed with its source, and the picture has the newest" {

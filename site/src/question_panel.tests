@@ -48,7 +48,9 @@ test "the trail carries the question from one center to the next" {
   tab.click("Explore")
   for name in ["Ringed seals", "Arctic foxes", "Lemmings"] { tab.click(name) }
   expect trail(tab) == ["Fewer Arctic cod", "Ringed seals", "Arctic foxes", "Lemmings"]
-  expect tab.texts(css(".trail [role=img]")).size == 3 and verdict(tab)[0] == "Likely to rise"
+  expect tab.texts(css(".trail li:has([data-tone=fall]) b")) == ["Ringed seals", "Arctic foxes"]
+  expect tab.texts(css(".trail li:has([data-tone=rise]) b")) == ["Lemmings"]
+  expect verdict(tab)[0] == "Likely to rise"
   tab.click("Back to Arctic foxes")
   tab.click("See why")
   expect tab.value("Who is affected") == "fox" and verdict(tab)[0] == "Likely to fall"
@@ -70,4 +72,11 @@ test "a question can be asked by choosing in the picture" {
   tab.click("Wolves")
   tab.click("Caribou")
   expect trail(tab) == ["More Wolves", "Caribou"] and verdict(tab)[0] == "Likely to fall"
+}
+
+test "a card can ask about more, too" {
+  tab = open_in("Winter")
+  tab.click("Wolves")
+  tab.click("What if more?")
+  expect trail(tab) == ["More Wolves"] and group(tab, "fall") == ["Caribou"]
 }

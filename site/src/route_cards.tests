@@ -33,6 +33,10 @@ test "an uncertain answer shows both routes, explained and lit up in the picture
   expect tab.texts(css(".disagreement b")) == ["Arctic cod", "Ringed seals"]
   expect is_lit(tab, "fall", [("cod", "seal")])
   expect is_lit(tab, "rise", [("amphipod", "cod"), ("amphipod", "seal")])
+
+  // Only the step down from the cod to their food travels against its arrow.
+  expect tab.count(css("[data-way=to_food]")) == 1
+  expect tab.count(css("[data-food=amphipod][data-eater=cod] [data-way=to_food]")) == 1
 }
 
 test "routes that clash on the way are marked where they do" {
