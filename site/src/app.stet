@@ -4,21 +4,21 @@ import widgets/dialog
 import widgets/tabs
 import widgets/toasts
 import widgets/tooltips
-import ./classroom
-import ./editing
-import ./file_menu { StorageWarnings }
-import ./link_form { LinkForm }
-import ./local_names { NameForm }
-import ./notebook { Notebook }
-import ./question_panel { QuestionPanel }
-import ./season_bar { SeasonBar }
-import ./species_card { SpeciesCard }
-import ./species_form { SpeciesForm }
-import ./stage { Stage }
-import ./toolbar { Toolbar }
-import ./trail_bar { TrailBar }
-import ./viewing
-import ./welcome { Welcome }
+import ./state/classroom
+import ./state/editing
+import ./state/viewing
+import ./views/file_menu { StorageWarnings }
+import ./views/link_form { LinkForm }
+import ./views/local_names { NameForm }
+import ./views/notebook { Notebook }
+import ./views/question_panel { QuestionPanel }
+import ./views/season_bar { SeasonBar }
+import ./views/species_card { SpeciesCard }
+import ./views/species_form { SpeciesForm }
+import ./views/stage { Stage }
+import ./views/toolbar { Toolbar }
+import ./views/trail_bar { TrailBar }
+import ./views/welcome { Welcome }
 
 // The site works from any folder, such as one on a school's own server.
 const config = site.Config { base: "./" }

@@ -1,74 +1,0 @@
-// The class's web, which is saved in the browser. Other files change it only through this one.
-import storage
-import extra/undo
-import ./food_web { FoodWeb, Id, Link, LocalName, Subject }
-import ./species { Species, Spot }
-import ./starter
-
-const storage_key = "food-web"
-
-// The unsent area outlasts a browser that's killed, as a classroom laptop's may be. The history
-// goes when another tab saves, since Undo would erase that tab's work.
-live store = storage.slot(
-  storage_key,
-  starter.web(),
-  area: :unsent,
-  shows_notice: false,
-  on.outside_change: @history.clear(),
-)
-
-var history = undo.History<FoodWeb>.new(200)
-
-pub live web = @store.value
-pub live can_undo = @history.can_undo()
-pub live can_redo = @history.can_redo()
-pub live has_save_failed = @store.has_failed
-pub live is_unreadable = @store.is_unreadable
-
-pub fn stored_text() -> Text { Storage.get(:unsent, storage_key) else "" }
-
-pub fn name_of(id: Id) -> Text { @web.species.get(id)?.name else "" }
-
-pub fn label_of(subject: Subject) -> Text {
-  match subject {
-    :species(id) => name_of(id)
-    :season(season) => season.label
-  }
-}
-
-pub fn put_species(id: Id, species: Species) { change(it => it.put_species(id, species)) }
-
-pub fn move_species(id: Id, spot: Spot) { change(it => it.move_species(id, spot)) }
-
-pub fn remove_species(id: Id) { change(it => it.remove_species(id)) }
-
-pub fn put_link(id: Id, link: Link) { change(it => it.put_link(id, link)) }
-
-pub fn remove_link(id: Id) { change(it => it.remove_link(id)) }
-
-pub fn put_name(id: Id, name: LocalName) { change(it => it.put_name(id, name)) }
-
-pub fn remove_name(id: Id) { change(it => it.remove_name(id)) }
-
-pub fn replace_web(replacement: FoodWeb) { change(it => it = copy replacement) }
-
-// Saves a change, as one step for Undo.
-fn change<E>(make_change: pure fn(edit FoodWeb) fails E) fails E {
-  before = @store.change(saved => {
-    was = copy saved
-    make_change(edit saved)
-    was
-  })
-
-  if before != @web { @history.record(before) }
-}
-
-pub fn undo() {
-  var restored = copy @web
-  if @history.undo(edit restored) { @store.set(restored) }
-}
-
-pub fn redo() {
-  var restored = copy @web
-  if @history.redo(edit restored) { @store.set(restored) }
-}

@@ -1,72 +1,0 @@
-import test_tabs { BrowserTab, css, open_tab, role }
-import ./steps { add_name, add_species, open_in, tokens }
-
-with test_tabs
-
-fn choose(tab: BrowserTab, item: Str) {
-  tab.click("File")
-  tab.click(item)
-}
-
-fn open_file(tab: BrowserTab, bytes: [u8]) {
-  tab.add_file("ours.json", "application/json", bytes)
-  tab.click("File")
-  tab.type(css("input[type=file]"), "ours.json")
-}
-
-test "a copy opens on another computer, with its names as they were typed" {
-  tab = open_in("Winter")
-  add_species(tab, "Ravens")
-  add_name(tab, " ᑐᓗᒐᖅ  Tulugaq", "anaanatsiaq ")
-  choose(tab, "Save a copy")
-
-  other = open_tab("/", browser: "library")
-  open_file(other, tab.downloads()[0].body)
-  other.click("Replace")
-  other.click("Ravens")
-  other.click(css(".names .entry button"))
-  expect other.value("Local name") == " ᑐᓗᒐᖅ  Tulugaq"
-    and other.value("Who told us") == "anaanatsiaq "
-}
-
-test "a file that isn't a web changes nothing" {
-  tab = open_in("Winter")
-  open_file(tab, each("", "hello", `{}`, `{"species":{}}`).bytes)
-  expect tab.is_visible("That file isn't a web that this page can open. Yours hasn't changed.")
-  expect tokens(tab).size == 19 and tab.is_disabled("Undo")
-}
-
-test "starting again asks first, says how to begin, and can be undone" {
-  tab = open_in("Winter")
-  choose(tab, "Start an empty web")
-  tab.click("Cancel")
-  expect tokens(tab).size == 19
-
-  choose(tab, "Start an empty web")
-  tab.click("Replace")
-  expect tokens(tab).is_empty() and tab.count(css(".examples button")) == 0
-  expect tab.is_visible("Add the first living thing")
-  tab.click("Notebook")
-  expect tab.is_visible("There are no links yet.")
-  tab.click("What if?")
-  tab.click("Undo")
-  expect tokens(tab).size == 19
-}
-
-test "when the browser can't save, the page says so, and a copy has the change" {
-  tab = open_in("Winter")
-  tab.set_storage_full(true)
-  add_species(tab, "Ravens")
-  add_species(tab, "Hares")
-  tab.click("Save a copy now")
-  expect tab.downloads()[0].body.contains("Ravens") and tab.downloads()[0].body.contains("Hares")
-}
-
-test "saved text that can't be read is reported, and can be rescued" {
-  tab = open_in("Winter")
-  expect tab.count(role(:alert)) == 0
-  tab.store(:unsent, "food-web", `{"species": "nanuq`)
-  tab.reload()
-  tab.click("Download what was saved")
-  expect tab.downloads()[0].body == `{"species": "nanuq`.bytes
-}

@@ -1,72 +1,0 @@
-import test_tabs { css }
-import ./steps { add_name, open_in, problem }
-
-with test_tabs
-
-test "a name and its source are kept exactly as typed, through a reload and a second save" {
-  // These have outer and double spaces, odd capitals, markup, and an accent as its own character.
-  typed = each("  ᓇᑦᑎᖅ  NaTTiq ", "nat'łiq <b>&amp;\"", "natse\u{301}q\u{a0}")
-  tab = open_in("Winter")
-  tab.click("Clams")
-  add_name(tab, typed, "{typed} anaanatsiaq ")
-  tab.reload()
-  tab.click("Clams")
-  tab.click(css(".names .entry button"))
-  tab.click("Save")
-  tab.click(css(".names .entry button"))
-  expect tab.value("Local name") == typed and tab.value("Who told us") == "{typed} anaanatsiaq "
-  tab.click("Cancel")
-  expect tab.count(css(".names .entry")) == 1 and tab.count(css(".name b")) == 0
-}
-
-test "the spaces in a name and in its source show on the page" {
-  tab = open_in("Winter")
-  tab.click("Clams")
-  add_name(tab, "a b", "c d")
-  narrow = tab.bounding_box(css(".token[aria-label=Clams] .label")).width
-  add_name(tab, "a{" ".repeat(20)}b", "c{" ".repeat(20)}d")
-  expect tab.bounding_box(css(".token[aria-label=Clams] .label")).width > narrow + 10.0
-  sources = tab.bounding_boxes(css(".names .source"))
-  expect sources[1].width > sources[0].width + 10.0 and tab.count(css(".name.typed")) == 2
-}
-
-test "every name is listed with its source, and the picture has the newest" {
-  tab = open_in("Winter")
-  tab.click("Ringed seals")
-  add_name(tab, "natsiq", "Ataata")
-  expect tab.texts(css(".names .name")) == ["ᓇᑦᑎᖅ nattiq", "natsiq"]
-  expect tab.texts(css(".names .source"))
-    == ["Starter word list, to check with a speaker", "Ataata"]
-  expect tab.texts(css(".token[aria-label='Ringed seals'] small")) == ["natsiq"]
-  tab.click("Change the name natsiq")
-  tab.click("Remove")
-  expect tab.texts(css(".token[aria-label='Ringed seals'] small")) == ["ᓇᑦᑎᖅ nattiq"]
-}
-
-test "a season can be given the community's own name" {
-  tab = open_in("Summer")
-  add_name(tab, "auyaq", "Ataata")
-  expect tab.texts(css("[data-season=summer] small")) == ["auyaq"]
-  expect tab.texts(css("[data-season=winter] small")) == ["ᐅᑭᐅᖅ ukiuq"]
-}
-
-test "a name needs its text and its source" {
-  tab = open_in("Summer")
-  add_name(tab, " ", "Ataata")
-  expect problem(tab) == ["Type the name."]
-  tab.type("Local name", "auyaq")
-  tab.type("Who told us", "")
-  tab.click("Save")
-  expect problem(tab) == ["Say who told you this name."]
-}
-
-test "an earlier source is offered, but never replaces what was typed" {
-  tab = open_in("Summer")
-  add_name(tab, "auyaq", "Ataata Joanasie")
-  tab.click("Add a local name")
-  tab.type("Local name", "aujaq")
-  tab.type("Who told us", "ataata")
-  expect tab.texts(css("[role=listbox] [role=option]")) == ["Ataata Joanasie"]
-  tab.press("enter")
-  expect tab.texts(css(".names .source"))[1..] == ["Ataata Joanasie", "ataata"]
-}

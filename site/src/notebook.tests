@@ -1,43 +1,0 @@
-import test_tabs { css }
-import ./steps { add_link, add_name, open_in }
-
-with test_tabs
-
-test "each source is thanked as it was typed, with what it told" {
-  tab = open_in("Winter")
-  add_link(tab, "Wolves", "Lemmings", ["Summer"], "Ataata")
-  add_link(tab, "Wolves", "Snow geese", ["Spring"], "Ataata")
-  add_name(tab, "ukiuq", "Ataata")
-  add_name(tab, "ukiuk", "ataata")
-  tab.click("Notebook")
-  expect tab.texts(css(".thanks b"))
-    == ["Starter word list, to check with a speaker", "Ataata", "ataata", "Starter lesson"]
-  expect tab.texts(css(".thanks small"))
-    == ["0 links, 20 names", "2 links, 1 name", "0 links, 1 name", "25 links, 0 names"]
-}
-
-test "the notebook lists links from every season, and they can be found and changed there" {
-  tab = open_in("Winter")
-  tab.click("Notebook")
-  tab.type(css(".links input[type=search]"), "whiskers")
-  expect tab.texts(css(".links td .typed")) == [
-    "Walruses",
-    "Clams",
-    "All year",
-    "Starter lesson",
-    "They feel for clams with their whiskers.",
-  ]
-  tab.type(css(".links input[type=search]"), "owls")
-  tab.click("Change Snowy owls eat Lemmings, from Starter lesson")
-  tab.click("All year")
-  tab.click("Save")
-  expect tab.texts(css(".links td .typed"))[..3] == ["Snowy owls", "Lemmings", "All year"]
-}
-
-test "a name can be found by its syllabics" {
-  tab = open_in("Winter")
-  tab.click("Notebook")
-  tab.type(css(".local-names input[type=search]"), "ᑐᒃᑐ")
-  expect tab.texts(css(".local-names td .typed"))
-    == ["Caribou", "ᑐᒃᑐ tuktu", "Starter word list, to check with a speaker"]
-}

@@ -1,102 +1,0 @@
-// The routes behind an answer, side by side, each explained a step at a time.
-import ./answers { Shift }
-import ./classroom
-import ./comparing
-import ./feeding { Feeding }
-import ./food_web { Id }
-import ./portrait { NameOf, PortraitOf }
-import ./routes { Route, Step }
-import ./verdicts { ShiftMark, tone_of }
-import ./viewing
-import ./wording
-
-pub view RouteCards() {
-  live falling = comparing.shown_toward(:fewer)
-  live rising = comparing.shown_toward(:more)
-  live disagreement = if @falling is some(first) and @rising is some(second) {
-    answers.disagreement(viewing.shift, first, second)
-  } else {
-    none
-  }
-
-  if @disagreement is some(found) {
-    <p class="disagreement">
-      "These two routes part at " <NameOf id={found.parts_at}/>
-      " and first push opposite ways at " <NameOf id={found.clashes_at}/>
-      ". The web can't say which is stronger. Who might have seen what happens?"
-    </p>
-  }
-  <div class="routes">
-    for toward in Shift.all {
-      route = comparing.shown_toward(toward) else continue
-      <section class="route" data-tone={tone_of(toward)}>
-        <h3>"A route to {toward.name}"</h3>
-        <Explanation route={route} clash={@disagreement?.clashes_at}/>
-        <Alternatives toward={toward} shown={route}/>
-      </section>
-    }
-  </div>
-}
-
-view Explanation(route: Route, clash: Id?) {
-  first = route.first() else return
-
-  <ol>
-    <li><Stop id={first.from} shift={viewing.shift} is_clash={false}/></li>
-    for index, step in route key index {
-      shift = answers.push(viewing.shift, route[..index + 1])
-      <li>
-        <Reason step={step} shift={shift}/>
-        <Stop id={step.to} shift={shift} is_clash={step.to == clash}/>
-      </li>
-    }
-  </ol>
-}
-
-view Stop(id: Id, shift: Shift, is_clash: Bool) {
-  <div class="stop" class.clash={is_clash}>
-    <PortraitOf id={id}/>
-    <b class="typed">"{wording.shift_label(shift)} {classroom.name_of(id)}"</b>
-    <ShiftMark shift={shift}/>
-  </div>
-}
-
-// `shift` is what the step leads to. Only those who told of its link for this season are named.
-view Reason(step: Step, shift: Shift) {
-  live pair = Feeding { eater: step.eater(), food: step.food() }
-  live links = feeding.links_of(classroom.web, @pair).values()
-  live sources =
-    Set.of(@links.filter(link => link.seasons.has(viewing.season)).map(link => link.source))
-
-  <div class="reason">
-    <p class="typed">
-      {wording.reason(
-        step.way,
-        shift,
-        classroom.name_of(@pair.eater),
-        classroom.name_of(@pair.food),
-      )}
-    </p>
-    for source in @sources {
-      <small>"From " <span class="typed source">{source}</span></small>
-    }
-  </div>
-}
-
-view Alternatives(toward: Shift, shown: Route) {
-  live offered = comparing.routes_toward(toward)
-
-  if @offered.size < 2 { return }
-  <div class="alternatives" role="group" aria-label="Routes to {toward.name}">
-    <small>"Choose from {@offered.size} routes:"</small>
-    for index, route in @offered key index {
-      <button
-        class="plain typed"
-        aria-pressed={route == shown}
-        on.click={comparing.choose(toward, route)}
-      >
-        {wording.way_through(route[1..].map(step => classroom.name_of(step.from)))}
-      </button>
-    }
-  </div>
-}

@@ -1,73 +1,0 @@
-import test_tabs { BrowserTab, css }
-import ./steps { ask, open_in }
-
-with test_tabs
-
-fn story(tab: BrowserTab, tone: Str) -> List<Text> {
-  tab.texts(css(".route[data-tone={tone}] :is(.stop b, .reason p)"))
-}
-
-// Each lit arrow is written from its food to its eater.
-fn is_lit(tab: BrowserTab, tone: Str, arrows: [(Str, Str)]) -> Bool {
-  tab.count(css(".arrow .travel[data-tone={tone}]")) == arrows.size
-    and arrows.all(((food, eater)) => {
-      tab.count(css(".arrow[data-food={food}][data-eater={eater}] .travel[data-tone={tone}]")) == 1
-    })
-}
-
-test "an uncertain answer shows both routes, explained and lit up in the picture" {
-  tab = open_in("Summer")
-  ask(tab, "Arctic cod", "Ringed seals")
-  expect story(tab, "fall") == [
-    "Fewer Arctic cod",
-    "Ringed seals eat Arctic cod, so they would have less food.",
-    "Fewer Ringed seals",
-  ]
-  expect story(tab, "rise") == [
-    "Fewer Arctic cod",
-    "Arctic cod eat Amphipods, so fewer Amphipods would get eaten.",
-    "More Amphipods",
-    "Ringed seals eat Amphipods, so they would have more food.",
-    "More Ringed seals",
-  ]
-  expect tab.texts(css(".disagreement b")) == ["Arctic cod", "Ringed seals"]
-  expect is_lit(tab, "fall", [("cod", "seal")])
-  expect is_lit(tab, "rise", [("amphipod", "cod"), ("amphipod", "seal")])
-
-  // Only the step down from the cod to their food travels against its arrow.
-  expect tab.count(css("[data-way=to_food]")) == 1
-  expect tab.count(css("[data-food=amphipod][data-eater=cod] [data-way=to_food]")) == 1
-}
-
-test "routes that clash on the way are marked where they do" {
-  tab = open_in("Summer")
-  ask(tab, "Snow geese", "Snowy owls")
-  expect tab.count(css(".disagreement")) == 0 and story(tab, "fall").is_empty()
-  ask(tab, "Arctic cod", "Algae")
-  expect tab.texts(css(".disagreement b")) == ["Arctic cod", "Copepods"]
-  expect tab.texts(css(".clash b")) == ["More Copepods", "Fewer Copepods"]
-  expect story(tab, "fall")[3] == "Copepods eat Algae, so more Algae would get eaten."
-}
-
-test "another route can be chosen, and it goes when its season does" {
-  tab = open_in("Summer")
-  ask(tab, "Arctic cod", "Ringed seals")
-  tab.click("Through Copepods, then Amphipods")
-  expect is_lit(tab, "rise", [("copepod", "cod"), ("copepod", "amphipod"), ("amphipod", "seal")])
-  expect story(tab, "rise")[2] == "More Copepods"
-  tab.click("Winter")
-  expect story(tab, "rise").is_empty() and is_lit(tab, "rise", [])
-  expect is_lit(tab, "fall", [("cod", "seal")])
-}
-
-test "the answer is given for every season of the year" {
-  tab = open_in("Summer")
-  ask(tab, "Arctic cod", "Ringed seals")
-  expect tab.texts(css(".seasons button:has([data-tone=fall]) b")) == ["Winter", "Freeze-up"]
-  expect tab.count(css(".seasons [data-tone=uncertain]")) == 4
-
-  // In spring the doubt comes by way of the bears, who eat belugas too.
-  tab.click("Spring")
-  expect tab.texts(css(".route[data-tone=rise] .stop b"))
-    == ["Fewer Arctic cod", "Fewer Belugas", "Fewer Polar bears", "More Ringed seals"]
-}

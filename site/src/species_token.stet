@@ -1,50 +1,0 @@
-// One living thing in the picture, with its names and its answer.
-import ./classroom
-import ./comparing
-import ./dragging
-import ./food_web { Id }
-import ./layout { Frame, Token }
-import ./portrait { Portrait }
-import ./verdicts { VerdictMark }
-import ./viewing
-import ./wording
-
-pub view SpeciesToken(id: Id, token: Token, frame: Frame) {
-  live verdict = viewing.answers.get(id)?.verdict() else :no_route
-  live is_off_route = not comparing.lit_steps.is_empty()
-    and comparing.lit_steps.all(((step, _)) => step.from != id and step.to != id)
-
-  species = classroom.web.species.get(id) else return
-
-  <button
-    class="plain token"
-    class.resting={id != viewing.center and not viewing.pairs.keys().any(pair => pair.involves(id))}
-    class.faint={@is_off_route}
-    class.carried={dragging.carried?.0 == id}
-    class.here={viewing.screen == :what_if and id == viewing.trail.target()}
-    aria-label={species.name}
-    aria-description={if @verdict == :no_route { none } else { wording.verdict_label(@verdict) }}
-    style.left="{token.center.x / frame.width * 100.0}%"
-    style.top="{token.center.y / frame.height * 100.0}%"
-    style.scale={token.scale}
-    on.click={if not dragging.ends_a_drag(event) { viewing.visit(id) }}
-    on.pointerdown={dragging.pick_up(id, event)}
-    on.pointermove={dragging.follow(event)}
-    on.pointerup={dragging.put_down(event)}
-    on.pointercancel={dragging.cancel()}
-    on.keydown={dragging.move_by_key(id, event)}
-  >
-    <Portrait picture={species.picture} habitat={species.habitat}/>
-    <span class="label">
-      <b class="typed">{species.name}</b>
-      if classroom.web.newest_name(:species(id)) is some(name) {
-        <small class="typed">{name}</small>
-      }
-    </span>
-    if viewing.trail.change() is some(change) and change.species == id {
-      <span class="supposed">{wording.shift_label(change.shift)}</span>
-    } else if @verdict != :no_route {
-      <VerdictMark verdict={@verdict}/>
-    }
-  </button>
-}

@@ -1,75 +1,0 @@
-// What the class is looking at. None of it is saved.
-import locale
-import ./answers { Answer, Change, Question, Shift, answer }
-import ./classroom
-import ./feeding
-import ./food_web { Id }
-import ./routes { Reach }
-import ./seasons { Season }
-import ./trail { Trail }
-
-pub table Screen | label: Str {
-  explore        | "Explore"
-  what_if        | "What if?"
-  notebook       | "Notebook"
-}
-
-pub var screen = Screen.explore
-pub var season = season_today()
-pub var reach: Reach = 3
-var walked = Trail.empty()
-var is_centered = false
-
-// The shift that the next question will have. The trail has the current one's.
-var next_shift = Shift.fewer
-
-// Undo, or another tab, can remove a living thing that's on the trail.
-pub live trail = @walked.within(classroom.web)
-
-pub live center: Id? = if @screen == :explore and @is_centered { @trail.here() } else { none }
-pub live pairs = feeding.in_season(classroom.web, @season)
-pub live shift = @trail.change()?.shift else @next_shift
-
-pub live question =
-  @trail.change().map(change => Question { change, season: @season, reach: @reach })
-
-pub live answers = @question.map(it => answer(classroom.web, it)) else Map<Id, Answer>()
-
-fn season_today() -> Season {
-  today = locale.local_date(Clock.now()) else return :winter
-  seasons.in_month(today.month)
-}
-
-pub fn choose_season(chosen: Season) { @season = chosen }
-
-pub fn choose_reach(chosen: Reach) { @reach = chosen }
-
-pub fn show(chosen: Screen) { @screen = chosen }
-
-// On the What if screen, the first living thing that's chosen starts a question.
-pub fn visit(id: Id) {
-  if @screen == :what_if and @question is none { return choose_start(id) }
-  @walked = @trail
-  @walked.visit(id)
-  @is_centered = true
-}
-
-// Starts a new trail. If the target is the start, the question is about everyone.
-pub fn ask(change: Change, target: Id) {
-  @walked = Trail.asking(change)
-  @walked.visit(target)
-  @screen = :what_if
-}
-
-pub fn choose_start(id: Id) {
-  ask(Change { species: id, shift: @shift }, @trail.target() else id)
-}
-
-pub fn choose_shift(chosen: Shift) {
-  @next_shift = chosen
-  @walked.turn_around(chosen)
-}
-
-pub fn show_whole_web() { @is_centered = false }
-
-pub fn clear_trail() { @walked = Trail.empty() }

@@ -1,0 +1,110 @@
+// Saves the web to a file, opens one, prints, or starts again.
+import browser
+import icons { Icon }
+import uploads
+import widgets/dialog
+import widgets/menus
+import widgets/toasts
+import ../rules/food_web { FoodWeb }
+import ../rules/starter
+import ../rules/web_file
+import ../state/classroom
+import ../state/viewing
+
+pub view FileMenu() {
+  <menus.Popover aria-label="File" popup_label="File" class="ghost">
+    view label() {
+      <Icon name={icons.folder}/> <span class="wide-only">"File"</span>
+    }
+    <div class="choices">
+      <small class="muted">
+        "Your web is kept in this browser only. Save a copy to keep it safe, or to move it."
+      </small>
+      <button class="ghost" on.click={save_copy()}>
+        <Icon name={icons.download}/>"Save a copy"
+      </button>
+      <uploads.FileButton
+        class="ghost"
+        accept=".json"
+        multiple={false}
+        on.files={for file in value { open(file) }}
+      >
+        <Icon name={icons.folder_open}/>
+        "Open a copy"
+      </uploads.FileButton>
+      <button class="ghost" on.click={print()}>
+        <Icon name={icons.printer}/>"Print this screen"
+      </button>
+      <button class="ghost" on.click={offer(FoodWeb.empty(), "an empty web")}>
+        <Icon name={icons.file}/>
+        "Start an empty web"
+      </button>
+      <button class="ghost" on.click={offer(starter.web(), "the starter web")}>
+        <Icon name={icons.rotate_ccw}/>
+        "Go back to the starter"
+      </button>
+    </div>
+  </menus.Popover>
+}
+
+// Says so when the class's work is at risk, and offers a way to rescue it.
+pub view StorageWarnings() {
+  if classroom.has_save_failed {
+    <div class="alert danger" role="alert">
+      <p>"This browser couldn't save your last change."</p>
+      <button class="small" on.click={save_copy()}>"Save a copy now"</button>
+    </div>
+  }
+  if classroom.is_unreadable {
+    <div class="alert warning" role="alert">
+      <p>
+        "The web that was saved here can't be read, so this is the starter. Keep what was saved before you change anything."
+      </p>
+      <button
+        class="small"
+        on.click={Files.download(File([classroom.stored_text()], "unreadable-web.txt"))}
+      >
+        "Download what was saved"
+      </button>
+    </div>
+  }
+}
+
+fn save_copy() {
+  Files.download(File([web_file.to_text(classroom.web)], web_file.name))
+  menus.close_popover()
+}
+
+action print() {
+  skip if running
+
+  menus.close_popover()
+  await next_draw()
+  Window.print()
+}
+
+action open(file: File) {
+  queue if running
+
+  text = await Files.read_text(file) else ""
+  web = web_file.from_text(text) else {
+    toasts.show(
+      "That file isn't a web that this page can open. Yours hasn't changed.",
+      kind: :error,
+    )
+    return
+  }
+
+  offer(web, "the one in {Files.name(file)}")
+}
+
+action offer(web: FoodWeb, description: Text) {
+  skip if running
+
+  menus.close_popover()
+  title = "Replace your web with {description}?"
+  detail = "Undo can bring yours back until this page is closed or reloaded. To keep it for good, save a copy first."
+  if not await dialog.confirm(title, detail, accept: "Replace", is_destructive: true) { return }
+  classroom.replace_web(web)
+  viewing.clear_trail()
+}
