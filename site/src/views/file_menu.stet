@@ -103,7 +103,7 @@ action offer(web: FoodWeb, description: Text) {
 
   menus.close_popover()
   title = "Replace your web with {description}?"
-  detail = "Undo can bring yours back until this page is closed or reloaded. To keep it for good, save a copy first."
+  detail = "Undo can bring yours back right afterward. To keep it for good, save a copy first."
   if not await dialog.confirm(title, detail, accept: "Replace", is_destructive: true) { return }
   classroom.replace_web(web)
   viewing.clear_trail()

@@ -29,8 +29,8 @@ button {
 button :global(.mark) {
   --mark-size: 1.25rem;
   position: absolute;
-  top: -11px;
-  right: 4px;
+  top: -13px;
+  right: -1px;
   box-shadow: 0 0 0 2px var(--background);
 }
 
