@@ -27,3 +27,6 @@ small { color: var(--muted-foreground) }
 @media screen {
   .rows { max-height: 60vh }
 }
+
+/* The tables' filters list the sources, and two of those may differ only in their spaces. */
+section :global(label:has([type="checkbox"])) { white-space: pre-wrap }
