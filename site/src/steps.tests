@@ -1,5 +1,6 @@
 // What the page tests share.
 import test_tabs { BrowserTab, css, open_tab }
+import ./rules/answers { Verdict }
 
 pub fn open_in(season: Str) -> BrowserTab {
   tab = open_tab("/")
@@ -51,4 +52,24 @@ pub fn add_name(tab: BrowserTab, name: Str, source: Str) {
   tab.type("Local name", name)
   tab.type("Who told us", source)
   tab.click("Save")
+}
+
+// What a mark says, draws and is colored by. Each drawing is its icon's path.
+table look(verdict: Verdict) -> (Str, Str, Str) {
+  :rise      => ("Likely to rise", "M5 12l7-7 7 7M12 19V5", "rise")
+  :fall      => ("Likely to fall", "M12 5v14M19 12l-7 7-7-7", "fall")
+  :uncertain => ("Uncertain", "M21 16l-4 4-4-4M17 20V4M3 8l4-4 4 4M7 4v16", "uncertain")
+  :no_route  => ("No short route", "M5 12h14", "no_route")
+}
+
+// Reads the one mark inside `place`, if there is one. Its words, shape and color have to agree.
+pub fn mark_in(tab: BrowserTab, place: Str) -> Verdict? {
+  if tab.count(css("{place} .mark")) == 0 { return none }
+  drawn = tab.attribute(css("{place} .mark path"), "d")
+  shown = Verdict.all.first_where(it => drawn == look(it).1) else panic("an unknown mark: {place}")
+  (words, _, tone) = look(shown)
+  mark = css("{place} .mark")
+  expect tab.attribute(mark, "data-tone") == tone
+  expect tab.attribute(mark, "aria-label") == words or tab.attribute(mark, "aria-hidden") == "true"
+  shown
 }
