@@ -1,0 +1,155 @@
+// Opens the page on generated webs, and compares what it draws with a plain search that shares
+// nothing with the rules' code. The proofs stop at the answer, so this covers the way to the
+// screen.
+import random
+import test_tabs { BrowserTab, css, open_tab }
+import ./rules/answers { Shift, Verdict }
+import ./rules/seasons { Season }
+import ./rules/small_webs { web_of }
+import ./rules/web_file
+import ./steps { mark_in }
+
+with test_tabs
+
+// With so few animals and seasons, routes often meet and disagree.
+type Animal = a | b | c | d | e
+data Told { eater: Animal, food: Animal, is_in_summer: Bool } where eater != food
+
+// The webs come from seeds, and not from a test's parameters, so that one page load serves them
+// all.
+fn tellings_from(seed: Int) -> List<Told> {
+  var rng = random.new(u64(seed)), tellings = List<Told>()
+  for _ in 0..4 + rng.below(16) {
+    (eater, food) = (Animal.all[rng.below(5)], Animal.all[rng.below(5)])
+    if eater != food {
+      tellings.push(Told { eater, food, is_in_summer: rng.below(2) == 0 })
+    }
+  }
+
+  tellings
+}
+
+// Everyone eats moss in spring, which puts all five in the web and shouldn't show in other seasons.
+fn save_from_another_tab(tab: BrowserTab, tellings: [Told]) {
+  told = tellings.map(it => {
+    (it.eater.name, it.food.name, if it.is_in_summer { Season.summer } else { Season.winter })
+  })
+
+  web = web_of(Animal.all.map(it => (it.name, "moss", Season.spring)) + told)
+  tab.store(:unsent, "food-web", web_file.to_text(web))
+}
+
+// One way for the change to travel. `stops` begins at the start, and has each stop's shift.
+data Walk { stops: List<(Animal, Shift)>, crossed: List<Told> }
+
+fn Walk.end(self) -> (Animal, Shift) { @stops[@stops.size - 1] }
+
+fn Walk.words(self) -> List<Text> {
+  @stops.map(((animal, shift)) => "{if shift == :more { "More" } else { "Fewer" }} {animal.name}")
+}
+
+// Every walk that goes on from this one by at most `reach` links.
+fn onward(walk: Walk, links: [Told], reach: Int) -> List<Walk> {
+  if reach == 0 { return [] }
+  (here, shift) = walk.end()
+  opposite = if shift == :more { Shift.fewer } else { Shift.more }
+  var found = List<Walk>()
+  for link in links {
+    if link.food != here and link.eater != here { continue }
+    next = if link.food == here { (link.eater, shift) } else { (link.food, opposite) }
+    if walk.stops.any(stop => stop.0 == next.0) { continue }
+    longer = Walk { stops: walk.stops + [next], crossed: walk.crossed + [link] }
+    found += [longer] + onward(longer, links, reach - 1)
+  }
+
+  found
+}
+
+fn verdict_of(walks: [Walk], animal: Animal) -> Verdict {
+  rises = walks.any(walk => walk.end() == (animal, :more))
+  falls = walks.any(walk => walk.end() == (animal, :fewer))
+  if rises and falls { return :uncertain }
+  if rises { :rise } else if falls { :fall } else { :no_route }
+}
+
+fn arrow(link: Told) -> Text {
+  ".arrow[data-food={link.food.name}][data-eater={link.eater.name}]"
+}
+
+fn expect_route(tab: BrowserTab, tone: Str, walks: [Walk]) {
+  shown = tab.texts(css(".route[data-tone={tone}] .stop b"))
+  lit = ".travel[data-tone={tone}]"
+  expect shown.is_empty() == walks.is_empty()
+  expect tab.count(css(lit)) == max(shown.size - 1, 0)
+  expect tab.count(css(".route[data-tone={tone}] .alternatives button"))
+    == if walks.size > 1 { walks.size } else { 0 }
+  if walks.is_empty() { return }
+  expect walks.any(walk => {
+    walk.words() == shown and walk.crossed.all(link => tab.count(css("{arrow(link)} {lit}")) == 1)
+  })
+}
+
+fn expect_answer(tab: BrowserTab, season: Season, walks: [Walk], target: Animal) {
+  expected = verdict_of(walks, target)
+  for place in [".verdict", ".trail li:last-child", ".seasons [data-season={season.name}]"] {
+    expect (place, mark_in(tab, place)) == (place, some(expected))
+  }
+
+  expect (mark_in(tab, ".token[aria-label={target.name}]") else :no_route) == expected
+  expect (tab.count(css(".disagreement")) == 1) == (expected == :uncertain)
+  expect_route(tab, "rise", walks.filter(walk => walk.end() == (target, :more)))
+  expect_route(tab, "fall", walks.filter(walk => walk.end() == (target, :fewer)))
+}
+
+fn expect_arrows(tab: BrowserTab, links: [Told]) {
+  expect tab.count(css(".arrow")) == links.size
+  expect links.all(link => tab.count(css(arrow(link))) == 1)
+}
+
+test "the arrows, marks and routes are those of the chosen season, shift and length" {
+  set_time_limit(120s)
+  (shift, reach) = (each(Shift.fewer, Shift.more), each(1, 2, 3))
+  tab = open_tab("/")
+  tab.click("What if?")
+  tab.type("Fewer or more", shift.name)
+  tab.click(reach.with_noun("link", "links"))
+  var met = Set<Verdict>()
+  for round in 0..8 {
+    tellings = tellings_from(100 * reach + 10 * Int(shift) + round)
+    save_from_another_tab(tab, tellings)
+    tab.type("What changes", "a")
+    for season in [Season.summer, :winter] {
+      tab.click(season.label)
+      links = Set.of(tellings.filter(it => it.is_in_summer == (season == :summer))).keys()
+      expect_arrows(tab, links)
+      walks = onward(Walk { stops: [(:a, shift)], crossed: [] }, links, reach)
+      for target in [Animal.b, :c, :d, :e] {
+        tab.type("Who is affected", target.name)
+        expect_answer(tab, season, walks, target)
+        met.add(verdict_of(walks, target))
+      }
+    }
+  }
+
+  expect met == Set.of(Verdict.all)
+}
+
+test "a center has the food and the predators of the chosen season" {
+  set_time_limit(120s)
+  tab = open_tab("/")
+  tab.click("Summer")
+  save_from_another_tab(tab, [])
+  tab.click("a")
+  for seed in 0..40 {
+    tellings = tellings_from(seed)
+    save_from_another_tab(tab, tellings)
+    links =
+      Set.of(tellings.filter(it => it.is_in_summer and (it.eater == :a or it.food == :a))).keys()
+    food = links.filter(it => it.eater == :a).map(it => Text(it.food.name))
+    eaters = links.filter(it => it.food == :a).map(it => Text(it.eater.name))
+    expect tab.texts(css("[data-side=food] .now b")).sorted() == food.sorted()
+    expect tab.texts(css("[data-side=eaters] .now b")).sorted() == eaters.sorted()
+    expect Set.of(tab.texts(css(".token b"))) == Set.of(food + eaters + ["a"])
+    expect_arrows(tab, links)
+  }
+}
