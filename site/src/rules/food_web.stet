@@ -26,6 +26,14 @@ pub type FoodWeb {
   claim every _, name in @names {
     if name.subject is :species(id) { @species.has(id) }
   }
+  // Only the class's own words get in. No other change, even one that's written later, can add a
+  // name or a link, or alter a letter of one.
+  claim every method except [put_name] {
+    every id, name in @names { (old @names).get(id) == name }
+  }
+  claim every method except [put_link] {
+    every id, link in @links { (old @links).get(id) == link }
+  }
 
 pub FoodWeb is Json { is_saved = true }
 
@@ -38,7 +46,10 @@ pub fn LocalName.is_for(self, id: Str) -> Bool { @subject is :species(named) and
 // Adds a living thing, or replaces the one with this id.
 pub fn FoodWeb.put_species(edit self, id: Id, species: Species) {
   claim @species.get(id) == species
-  claim every other, kept in old @species { other == id or @species.get(other) == kept }
+  claim every other: Id {
+    other == id or @species.get(other) == (old @species).get(other)
+  }
+
   claim identical(@links, old @links) and identical(@names, old @names)
 
   @species[id] = species
@@ -49,6 +60,7 @@ pub fn FoodWeb.move_species(edit self, id: Id, spot: Spot) {
     @species.get(other) == if other == id { Species { ..kept, spot } } else { kept }
   }
 
+  claim every other, _ in @species { (old @species).has(other) }
   claim identical(@links, old @links) and identical(@names, old @names)
 
   if edit @species.get(id) is some(moved) { moved.spot = spot }
@@ -57,7 +69,10 @@ pub fn FoodWeb.move_species(edit self, id: Id, spot: Spot) {
 // Its links and its local names go with it, and nobody else's do.
 pub fn FoodWeb.remove_species(edit self, id: Id) {
   claim not @species.has(id)
-  claim every other, kept in old @species { other == id or @species.get(other) == kept }
+  claim every other: Id {
+    other == id or @species.get(other) == (old @species).get(other)
+  }
+
   claim every key, link in old @links {
     link.eater == id or link.food == id or @links.get(key) == link
   }
@@ -73,7 +88,7 @@ pub fn FoodWeb.remove_species(edit self, id: Id) {
 pub fn FoodWeb.put_link(edit self, id: Id, link: Link) {
   claim succeeds == (old @species.has(link.eater) and old @species.has(link.food))
   claim if fails { identical(self, old self) } else { @links.get(id) == link }
-  claim every other, kept in old @links { other == id or @links.get(other) == kept }
+  claim every other: Id { other == id or @links.get(other) == (old @links).get(other) }
   claim identical(@species, old @species) and identical(@names, old @names)
 
   if not @species.has(link.eater) or not @species.has(link.food) { fail UnknownSpecies {} }
@@ -92,7 +107,7 @@ pub fn FoodWeb.remove_link(edit self, id: Id) {
 pub fn FoodWeb.put_name(edit self, id: Id, name: LocalName) {
   claim fails == (name.subject is :species(named) and not old @species.has(named))
   claim if fails { identical(self, old self) } else { @names.get(id) == name }
-  claim every other, kept in old @names { other == id or @names.get(other) == kept }
+  claim every other: Id { other == id or @names.get(other) == (old @names).get(other) }
   claim identical(@species, old @species) and identical(@links, old @links)
 
   if name.subject is :species(named) and not @species.has(named) { fail UnknownSpecies {} }
