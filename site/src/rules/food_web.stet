@@ -79,6 +79,15 @@ pub fn FoodWeb.remove_species(edit self, id: Id) {
 
   claim every key, name in old @names { name.subject == :species(id) or @names.get(key) == name }
 
+  // The other names keep their order, so everyone else's newest is still the newest.
+  claim @names.entry_list()
+    == (old @names).entry_list().filter(entry => entry.value.subject != :species(id))
+  claim every subject: Subject {
+    if subject != :species(id) { @newest_name(subject) == (old self).newest_name(subject) }
+  } by {
+    newest_outlasts((old @names).entry_list(), :species(id), subject)
+  }
+
   @links.retain((_, link) => not link.involves(id))
   @names.retain((_, name) => not name.is_for(id))
   @species.retain((other, _) => other != id)
@@ -110,6 +119,13 @@ pub fn FoodWeb.put_name(edit self, id: Id, name: LocalName) {
   claim every other: Id { other == id or @names.get(other) == (old @names).get(other) }
   claim identical(@species, old @species) and identical(@links, old @links)
 
+  // A new name is the newest. One that's corrected keeps its place.
+  claim if succeeds {
+    @names.keys() == (old @names).keys() + if (old @names).has(id) { [] } else { [id] }
+  }
+
+  claim if succeeds and not (old @names).has(id) { @newest_name(name.subject) == name.text }
+
   if name.subject is :species(named) and not @species.has(named) { fail UnknownSpecies {} }
   @names[id] = name
 }
@@ -119,6 +135,9 @@ pub fn FoodWeb.remove_name(edit self, id: Id) {
   claim every other, kept in old @names { other == id or @names.get(other) == kept }
   claim identical(@species, old @species) and identical(@links, old @links)
 
+  // The other names keep their order, so the newest that's left is the one to show.
+  claim @names.entry_list() == (old @names).entry_list().filter(entry => entry.key != id)
+
   @names.retain((other, _) => other != id)
 }
 
@@ -127,13 +146,30 @@ pub fn FoodWeb.eats(self, eater: Str, food: Str, season: Season) -> Bool {
   @links.any((_, link) => link.eater == eater and link.food == food and link.seasons.has(season))
 }
 
+// The text of the last of these names that's for `subject`.
+spec fn newest_in(names: [MapEntry<Id, LocalName>], subject: Subject) -> Text? {
+  if names.is_empty() { return none }
+  last = names[names.size - 1].value
+  if last.subject == subject { last.text } else { newest_in(names[..names.size - 1], subject) }
+}
+
+proof fn newest_outlasts(names: [MapEntry<Id, LocalName>], removed: Subject, subject: Subject) {
+  require subject != removed
+  claim newest_in(names.filter(entry => entry.value.subject != removed), subject)
+    == newest_in(names, subject)
+}
+
 // The name to show where there's only room for one. It's the newest, so that a name from the class
 // takes the place of one that came with the page.
 pub fn FoodWeb.newest_name(self, subject: Subject) -> Text? {
+  claim result == newest_in(@names.entry_list(), subject)
+
   @names.values().last_where(name => name.subject == subject)?.text
 }
 
 pub fn FoodWeb.names_for(self, subject: Subject) -> Map<Id, LocalName> {
+  claim result.entry_list() == @names.entry_list().filter(entry => entry.value.subject == subject)
+
   var found = @names
   found.retain((_, name) => name.subject == subject)
   found
@@ -142,5 +178,11 @@ pub fn FoodWeb.names_for(self, subject: Subject) -> Map<Id, LocalName> {
 // Everyone who has told the class something. Two spellings are two sources, since neither is ours
 // to correct.
 pub fn FoodWeb.sources(self) -> List<Text> {
+  claim every source: Text {
+    result.has(source)
+      == (@names.any((_, name) => name.source == source)
+        or @links.any((_, link) => link.source == source))
+  }
+
   Set.of(@names.values().map(name => name.source) + @links.values().map(link => link.source)).keys()
 }

@@ -1,12 +1,17 @@
 // The web as a file, to keep safe or to carry to another computer.
 import json
-import ./food_web { FoodWeb }
+import ./food_web { FoodWeb, Subject }
 
 pub const name = "who-eats-whom.json"
 
 pub fn to_text(web: FoodWeb) -> Text {
   // Every name and source in the file reads back just as it was.
   claim from_text(result) == web
+
+  // `==` ignores a Map's order, which is what makes a name the newest.
+  claim from_text(result) is some(opened) and opened.names.entry_list() == web.names.entry_list()
+  claim from_text(result) is some(opened)
+    and every subject: Subject { opened.newest_name(subject) == web.newest_name(subject) }
 
   json.encode(web)
 }
