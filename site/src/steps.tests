@@ -73,3 +73,9 @@ pub fn mark_in(tab: BrowserTab, place: Str) -> Verdict? {
   expect tab.attribute(mark, "aria-label") == words or tab.attribute(mark, "aria-hidden") == "true"
   shown
 }
+
+pub fn open_file(tab: BrowserTab, bytes: [u8]) {
+  tab.add_file("ours.json", "application/json", bytes)
+  tab.click("File")
+  tab.type(css("input[type=file]"), "ours.json")
+}

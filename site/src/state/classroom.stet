@@ -60,15 +60,19 @@ fn change<E>(make_change: pure fn(edit FoodWeb) fails E) fails E {
     was
   })
 
-  if before != @web { @history.record(before) }
+  // `==` ignores the order of the names, which says which one is the newest.
+  if before != @web or before.names.keys() != @web.names.keys() { @history.record(before) }
 }
 
+// These two replace whatever is saved, so they first look for a save that this tab hasn't heard of.
 pub fn undo() {
+  @store.read_again()
   var restored = copy @web
   if @history.undo(edit restored) { @store.set(restored) }
 }
 
 pub fn redo() {
+  @store.read_again()
   var restored = copy @web
   if @history.redo(edit restored) { @store.set(restored) }
 }

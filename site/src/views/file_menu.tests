@@ -1,17 +1,11 @@
 import test_tabs { BrowserTab, css, open_tab, role }
-import ../steps { add_name, add_species, open_in, tokens }
+import ../steps { add_name, add_species, open_file, open_in, tokens }
 
 with test_tabs
 
 fn choose(tab: BrowserTab, item: Str) {
   tab.click("File")
   tab.click(item)
-}
-
-fn open_file(tab: BrowserTab, bytes: [u8]) {
-  tab.add_file("ours.json", "application/json", bytes)
-  tab.click("File")
-  tab.type(css("input[type=file]"), "ours.json")
 }
 
 test "a copy opens on another computer, with its names as they were typed" {

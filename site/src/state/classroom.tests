@@ -1,0 +1,117 @@
+import test_tabs { BrowserTab, css }
+import ../rules/web_file
+import ../steps { add_link, add_name, open_file, open_in }
+
+with test_tabs
+
+fn winter_name(tab: BrowserTab) -> List<Text> { tab.texts(css("[data-season=winter] small")) }
+
+fn winter_names(tab: BrowserTab) -> List<Text> { tab.texts(css(".names .name"))[1..].list() }
+
+// The starter, with more names for winter. Each name is its own id.
+fn saved_with(names: [Str]) -> Text {
+  var named = starter.web()
+  for text in names {
+    named.put_name(text, LocalName { subject: :season(:winter), text, source: "Ataata" })
+  }
+
+  web_file.to_text(named)
+}
+
+fn replace_with(tab: BrowserTab, saved: Str) {
+  open_file(tab, saved.bytes)
+  tab.click("Replace")
+}
+
+test "the newest name stays the newest through a correction, a removal, Undo and a reload" {
+  tab = open_in("Winter")
+  for name in ["first", "second", "third"] { add_name(tab, name, "Ataata") }
+  tab.click("Change the name first")
+  tab.type("Local name", "First")
+  tab.click("Save")
+  tab.click("Change the name second")
+  tab.click("Remove")
+  expect winter_names(tab) == ["First", "third"] and winter_name(tab) == ["third"]
+  tab.click("Undo")
+  expect winter_names(tab) == ["First", "second", "third"]
+  tab.click("Polar bears")
+  steps.remove_species(tab, "Polar bears")
+  tab.reload()
+  tab.click("Winter")
+  expect winter_names(tab) == ["First", "second", "third"] and winter_name(tab) == ["third"]
+}
+
+// A JavaScript object would put keys like these in numerical order.
+test "a copy's names keep their order, whatever their ids" {
+  tab = open_in("Winter")
+  replace_with(tab, saved_with(["9", "10", "2"]))
+  tab.reload()
+  tab.click("Winter")
+  expect winter_names(tab) == ["9", "10", "2"] and winter_name(tab) == ["2"]
+}
+
+test "a copy that differs only in which name is newest is opened, and can be undone" {
+  tab = open_in("Winter")
+  replace_with(tab, saved_with(["ukiuk", "ukiuq"]))
+  replace_with(tab, saved_with(["ukiuq", "ukiuk"]))
+  expect winter_name(tab) == ["ukiuk"]
+  tab.click("Undo")
+  expect winter_name(tab) == ["ukiuq"]
+  tab.click("Redo")
+  expect winter_name(tab) == ["ukiuk"]
+}
+
+test "saving a name unchanged leaves nothing to undo" {
+  tab = open_in("Winter")
+  tab.click("Change the name ᐅᑭᐅᖅ ukiuq")
+  tab.click("Save")
+  expect tab.is_disabled("Undo")
+}
+
+test "tabs that are filling in forms at once all keep what they typed" {
+  (first, second, third) = (open_in("Winter"), open_in("Winter"), open_in("Winter"))
+  for (tab, name) in [(first, "ukiuk"), (second, "ukiuq")] {
+    tab.click("Add a local name")
+    tab.type("Local name", name)
+    tab.type("Who told us", "Ataata")
+  }
+
+  add_link(third, "Wolves", "Lemmings", ["Winter"], "Anaana")
+  second.click("Save")
+  first.click("Save")
+  for tab in [first, second, third] {
+    expect winter_names(tab) == ["ukiuq", "ukiuk"] and tab.count(css(".arrow")) == 13
+  }
+}
+
+// A tab that the browser has put to sleep isn't told of another's saves.
+test "a tab that missed another's save keeps that name when it adds one, or undoes its own" {
+  tab = open_in("Winter")
+  add_name(tab, "mine", "Ataata")
+  tab.store(:unsent, "food-web", saved_with(["mine", "theirs"]), is_heard: false)
+  if each(true, false) { add_name(tab, "later", "Ataata") }
+  while tab.is_enabled("Undo") { tab.click("Undo") }
+  tab.reload()
+  tab.click("Winter")
+  expect winter_names(tab) == ["mine", "theirs"]
+}
+
+test "Redo doesn't erase a save that the tab missed" {
+  tab = open_in("Winter")
+  add_name(tab, "mine", "Ataata")
+  tab.click("Undo")
+  tab.store(:unsent, "food-web", saved_with(["theirs"]), is_heard: false)
+  tab.click("Redo")
+  expect winter_names(tab) == ["theirs"] and tab.is_disabled("Redo")
+}
+
+test "Undo and Redo go a step at a time while the browser can't save" {
+  tab = open_in("Winter")
+  add_name(tab, "saved", "Ataata")
+  tab.set_storage_full(true)
+  for name in ["first", "second"] { add_name(tab, name, "Ataata") }
+  tab.click("Undo")
+  expect winter_names(tab) == ["saved", "first"]
+  tab.click("Redo")
+  expect winter_names(tab) == ["saved", "first", "second"]
+}
