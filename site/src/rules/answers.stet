@@ -79,6 +79,15 @@ pub fn answer(web: FoodWeb, question: Question) -> Map<Id, Answer> {
       and (found.verdict() is :fall | :uncertain) == is_pushed(web, question, target, :fewer)
   }
 
+  // The class is never shown a meal that nobody has told of for this season.
+  claim every _, found in result {
+    every route: Route {
+      if found.rising.has(route) or found.falling.has(route) {
+        every step in route { web.eats(step.eater(), step.food(), question.season) }
+      }
+    }
+  }
+
   Change { species, shift } = question.change
   found = routes_from(web, question.season, species, question.reach)
   Map.of(web.species.keys(), target => (target, sort_routes(found, shift, target)))
@@ -97,6 +106,30 @@ pub data Disagreement { parts_at: Id, clashes_at: Id }
 
 // Compares two routes from the same start. It's none if they never push anything opposite ways.
 pub fn disagreement(shift: Shift, first: Route, second: Route) -> Disagreement? {
+  // Both routes reach the clash, and push it opposite ways.
+  claim if result is some(found) {
+    any i in 0..first.size {
+      any j in 0..second.size {
+        first[i].to == found.clashes_at
+          and second[j].to == found.clashes_at
+          and push(shift, first[..i + 1]) != push(shift, second[..j + 1])
+      }
+    }
+  }
+
+  // They part where the first takes a step that the second never does.
+  claim if result is some(found) {
+    first.first_where(step => not second.has(step))?.from == found.parts_at
+  }
+
+  // Routes that part, and push their common end opposite ways, always have a disagreement.
+  claim if first.any(step => not second.has(step))
+      and second.size > 0
+      and second.find_where(step => step.to == first[first.size - 1].to) == second.size - 1
+      and push(shift, first) != push(shift, second) {
+    result is not none
+  }
+
   parting = try first.first_where(step => not second.has(step))
   for i, step in first {
     j = second.find_where(other => other.to == step.to) else continue
@@ -106,4 +139,27 @@ pub fn disagreement(shift: Shift, first: Route, second: Route) -> Disagreement? 
   }
 
   none
+}
+
+// Any two routes on opposite sides of an answer have a disagreement to show. It's said to begin at
+// the first step that they don't share.
+pub proof fn opposite_routes_disagree(
+  web: FoodWeb,
+  question: Question,
+  target: Id,
+  first: Route,
+  second: Route,
+  toward: Shift,
+  away: Shift,
+) {
+  require toward != away
+  require pushes(web, question, first, target, toward)
+    and pushes(web, question, second, target, away)
+  claim disagreement(question.change.shift, first, second) is not none
+  claim disagreement(question.change.shift, first, second) is some(found)
+    and any shared in 0..min(first.size, second.size) {
+      first[..shared] == second[..shared]
+        and first[shared] != second[shared]
+        and found.parts_at == first[shared].from
+    }
 }

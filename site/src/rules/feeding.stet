@@ -52,6 +52,12 @@ pub fn neighbors(web: FoodWeb, season: Season, id: Id, side: Side) -> List<Id> {
 
 // The neighbors that it only has at other times of the year.
 pub fn neighbors_out_of_season(web: FoodWeb, season: Season, id: Id, side: Side) -> List<Id> {
+  claim every other: Id {
+    result.has(other)
+      == (not neighbors(web, season, id, side).has(other)
+        and any sometime: Season { neighbors(web, sometime, id, side).has(other) })
+  }
+
   now = neighbors(web, season, id, side)
   ever = Set.of(Season.all.flat_map(other => neighbors(web, other, id, side)))
   ever.keys().filter(other => not now.has(other))
@@ -59,7 +65,30 @@ pub fn neighbors_out_of_season(web: FoodWeb, season: Season, id: Id, side: Side)
 
 // All that has been told about one pair, whatever the season.
 pub fn links_of(web: FoodWeb, pair: Feeding) -> Map<Id, Link> {
+  claim every id, link in result { web.links.get(id) == link }
+  claim every id, link in web.links {
+    result.has(id) == (link.eater == pair.eater and link.food == pair.food)
+  }
+
   var links = web.links
   links.retain((_, link) => link.eater == pair.eater and link.food == pair.food)
   links
+}
+
+// Who has told of this pair for this season. Nobody is credited with a season that they didn't
+// give.
+pub fn told_by(web: FoodWeb, pair: Feeding, season: Season) -> Set<Text> {
+  claim every source: Text {
+    result.has(source) == any _, link in web.links {
+      link.source == source
+        and link.eater == pair.eater
+        and link.food == pair.food
+        and link.seasons.has(season)
+    }
+  }
+
+  links = web.links.values().filter(
+    link => link.eater == pair.eater and link.food == pair.food and link.seasons.has(season)
+  )
+  Set.of(links.map(link => link.source))
 }

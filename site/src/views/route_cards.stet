@@ -64,9 +64,7 @@ view Stop(id: Id, shift: Shift, is_clash: Bool) {
 // `shift` is what the step leads to. Only those who told of its link for this season are named.
 view Reason(step: Step, shift: Shift) {
   live pair = Feeding { eater: step.eater(), food: step.food() }
-  live links = feeding.links_of(classroom.web, @pair).values()
-  live sources =
-    Set.of(@links.filter(link => link.seasons.has(viewing.season)).map(link => link.source))
+  live sources = feeding.told_by(classroom.web, @pair, viewing.season)
 
   <div class="reason">
     <p class="typed">
