@@ -4,6 +4,7 @@ import widgets/dialog
 import widgets/tabs
 import widgets/toasts
 import widgets/tooltips
+import ./rules/food_web { FoodWeb }
 import ./state/classroom
 import ./state/editing
 import ./state/viewing
@@ -26,6 +27,10 @@ const config = site.Config { base: "./" }
 // Nothing that takes away many people's words at once happens without a yes.
 claim before classroom.replace_web(_) { dialog.confirm returned true }
 claim before classroom.remove_species(_) { dialog.confirm returned true }
+claim before FoodWeb.remove_species(_, _) { dialog.confirm returned true }
+
+// Whatever is saved goes through Undo's history.
+claim never uses Storage.set except [classroom.change, classroom.undo, classroom.redo]
 
 view Page() {
   <div class="page">

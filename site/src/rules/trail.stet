@@ -6,6 +6,9 @@ import ./food_web { FoodWeb, Id }
 // last? The stops in between are only the way that the class came, and don't limit the routes.
 pub type Trail { pub readonly stops: List<Id> = [], shift: Shift? = none }
   claim @shift is none or not @stops.is_empty()
+  claim every later in 0..@stops.size {
+    every earlier in 0..later { @stops[earlier] != @stops[later] }
+  }
 
 pub fn Trail.empty() -> Trail { Trail {} }
 
@@ -21,6 +24,9 @@ pub fn Trail.change(self) -> Change? { Change { species: try @stops.first(), shi
 
 // Whom the question is about, once it has been carried away from its start.
 pub fn Trail.target(self) -> Id? {
+  claim result
+    == if @change() is some(change) and @here() != change.species { @here() } else { none }
+
   if @shift is none or @stops.size < 2 { none } else { @here() }
 }
 
@@ -32,6 +38,9 @@ pub fn Trail.visit(edit self, id: Id) {
 }
 
 pub fn Trail.turn_around(edit self, shift: Shift) {
+  claim @stops == old @stops
+  claim @change() == (old self).change().map(asked => Change { ..asked, shift })
+
   if @shift is not none { @shift = shift }
 }
 
@@ -40,6 +49,9 @@ pub fn Trail.turn_around(edit self, shift: Shift) {
 pub fn Trail.within(self, web: FoodWeb) -> Trail {
   claim every stop in result.stops { web.species.has(stop) }
   claim result.change() is none or result.change() == @change()
+  claim if @stops.first() is some(start) and web.species.has(start) {
+    result.change() == @change() and result.stops == @stops.filter(stop => web.species.has(stop))
+  }
 
   first = @stops.first() else return Trail {}
   if not web.species.has(first) { return Trail {} }
