@@ -113,3 +113,16 @@ test "no field for a name or a source lets a keyboard capitalize or correct it" 
   tab.click(form)
   expect keyboard_help(tab, field) == [some("off"), some("off"), some("false"), some("off")]
 }
+
+const page_styles: [u8] = embed "../style.css"
+const app_styles: [u8] = embed "app.css"
+const view_files = embed "views/"
+
+// A page test reads text before its style has changed any capitals, so this reads the styles.
+test "no style sheet changes capitals" {
+  sheets = view_files.filter(((file, _)) => file.ends_with(".css")).map(((_, sheet)) => sheet)
+  expect not sheets.is_empty()
+  for sheet in sheets + [page_styles, app_styles] {
+    expect not sheet.contains("text-transform") and not sheet.contains("small-caps")
+  }
+}
