@@ -115,3 +115,15 @@ test "Undo and Redo go a step at a time while the browser can't save" {
   tab.click("Redo")
   expect winter_names(tab) == ["saved", "first", "second"]
 }
+
+test "Undo and Redo in a tab that couldn't save don't erase what another has saved since" {
+  (tab, button) = (open_in("Winter"), each("Undo", "Redo"))
+  tab.set_storage_full(true)
+  add_name(tab, "mine", "Ataata")
+  if button == "Redo" { tab.click("Undo") }
+  tab.set_storage_full(false)
+  tab.store(:unsent, "food-web", saved_with(["theirs"]))
+  tab.click(button)
+  expect tab.stored(:unsent, "food-web") == saved_with(["theirs"])
+  expect tab.is_visible("Save a copy now")
+}
