@@ -1,3 +1,4 @@
+import random
 import test_tabs { BrowserTab, css }
 import ../rules/web_file
 import ../steps { add_link, add_name, open_file, open_in }
@@ -126,4 +127,39 @@ test "Undo and Redo in a tab that couldn't save don't erase what another has sav
   tab.click(button)
   expect tab.stored(:unsent, "food-web") == saved_with(["theirs"])
   expect tab.is_visible("Save a copy now")
+}
+
+// Another tab adds a name to whatever is saved.
+fn add_elsewhere(tab: BrowserTab, text: Str, is_heard: Bool) {
+  var saved = stored_web(tab)
+  saved.put_name(text, LocalName { subject: :season(:summer), text, source: "Anaana" })
+  tab.store(:unsent, "food-web", web_file.to_text(saved), is_heard: is_heard)
+}
+
+fn stored_web(tab: BrowserTab) -> FoodWeb {
+  text = tab.stored(:unsent, "food-web") else return starter.web()
+  web_file.from_text(text) else panic("what's saved can be read")
+}
+
+type Event = move | undo | redo | storage_fills | their_save | their_missed_save
+
+test "no run of changes, Undo, Redo and full storage erases a name that another tab saved" {
+  set_time_limit(120s)
+  var rng = random.new(u64(each(0..8))), theirs = List<Text>()
+  tab = open_in("Winter")
+  for turn in 0..30 {
+    event = Event.all[rng.below(Event.all.size)]
+    tab.set_storage_full(event == :storage_fills)
+    match event {
+      :move | :storage_fills => tab.press_in("Wolves", "down")
+      :undo => if tab.is_enabled("Undo") { tab.click("Undo") }
+      :redo => if tab.is_enabled("Redo") { tab.click("Redo") }
+      :their_save | :their_missed_save => {
+        theirs.push("name {turn}")
+        add_elsewhere(tab, "name {turn}", event == :their_save)
+      }
+    }
+
+    expect stored_web(tab).names.keys()[starter.web().names.size..] == theirs
+  }
 }
