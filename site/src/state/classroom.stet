@@ -68,11 +68,14 @@ fn change<E>(make_change: pure fn(edit FoodWeb) fails E) fails E {
 pub fn undo() {
   @store.read_again()
   var restored = copy @web
-  if @history.undo(edit restored) { @store.set(restored) }
+  if @history.undo(edit restored) { put_back(restored) }
 }
 
 pub fn redo() {
   @store.read_again()
   var restored = copy @web
-  if @history.redo(edit restored) { @store.set(restored) }
+  if @history.redo(edit restored) { put_back(restored) }
 }
+
+// Unlike `set`, a slot's `change` won't write over a save that it has been unable to take in.
+fn put_back(restored: FoodWeb) { @store.change(saved => saved = copy restored) }
