@@ -79,3 +79,18 @@ test "a link's source and note are kept exactly as typed" {
   expect tab.value("Who told us") == " ᐊᑖᑕ  ataata "
   expect tab.value("What they said (optional)") == " In a lean  year. "
 }
+
+test "a form that was left open doesn't erase what another tab has added to its link" {
+  (tab, other) = (open_in("Winter"), open_in("Winter"))
+  for both in [tab, other] {
+    both.click("Wolves")
+    both.click("Change Wolves eat Caribou, from Starter lesson")
+  }
+
+  other.type("What they said (optional)", "They follow the herd.")
+  other.type("Who told us", "Ataata")
+  other.click("Save")
+  tab.click(css("dialog label", text: "Summer"))
+  tab.click("Save")
+  expect other.texts(css(".now :is(.note, .source)")) == ["They follow the herd.", "Ataata"]
+}
