@@ -43,8 +43,11 @@ pub fn Link.involves(self, id: Str) -> Bool { @eater == id or @food == id }
 
 pub fn LocalName.is_for(self, id: Str) -> Bool { @subject is :species(named) and named == id }
 
-// Adds a living thing, or replaces the one with this id.
-pub fn FoodWeb.put_species(edit self, id: Id, species: Species) {
+// Adds a living thing, or replaces the one with this id. Here and for links and names, `seen` is
+// what the person was looking at when they began their change.
+pub fn FoodWeb.put_species(edit self, id: Id, species: Species, seen: Species? = none) {
+  // Nothing is lost but what they saw.
+  claim every key, kept in old @species { @species.get(key) == kept or seen == kept }
   claim @species.get(id) == species
   claim every other: Id {
     other == id or @species.get(other) == (old @species).get(other)
@@ -94,7 +97,8 @@ pub fn FoodWeb.remove_species(edit self, id: Id) {
 }
 
 // Adds a link exactly as it's given, or replaces the one with this id.
-pub fn FoodWeb.put_link(edit self, id: Id, link: Link) {
+pub fn FoodWeb.put_link(edit self, id: Id, link: Link, seen: Link? = none) {
+  claim every key, kept in old @links { @links.get(key) == kept or seen == kept }
   claim succeeds == (old @species.has(link.eater) and old @species.has(link.food))
   claim if fails { identical(self, old self) } else { @links.get(id) == link }
   claim every other: Id { other == id or @links.get(other) == (old @links).get(other) }
@@ -113,7 +117,8 @@ pub fn FoodWeb.remove_link(edit self, id: Id) {
 }
 
 // Adds a local name exactly as it's given, or replaces the one with this id.
-pub fn FoodWeb.put_name(edit self, id: Id, name: LocalName) {
+pub fn FoodWeb.put_name(edit self, id: Id, name: LocalName, seen: LocalName? = none) {
+  claim every key, kept in old @names { @names.get(key) == kept or seen == kept }
   claim fails == (name.subject is :species(named) and not old @species.has(named))
   claim if fails { identical(self, old self) } else { @names.get(id) == name }
   claim every other: Id { other == id or @names.get(other) == (old @names).get(other) }
