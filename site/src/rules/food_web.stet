@@ -16,6 +16,9 @@ pub data LocalName { subject: Subject, text: Words, source: Words }
 // A link or a name was about a living thing that isn't in the web.
 pub data UnknownSpecies {}
 
+// Someone else has changed the same thing since this change to it was begun.
+pub data ChangedMeanwhile {}
+
 // The fields have no defaults, or any JSON file at all would open as an empty web.
 pub type FoodWeb {
   pub readonly species: Map<Id, Species>,
@@ -43,18 +46,25 @@ pub fn Link.involves(self, id: Str) -> Bool { @eater == id or @food == id }
 
 pub fn LocalName.is_for(self, id: Str) -> Bool { @subject is :species(named) and named == id }
 
+// Whether saving `wanted` over `saved` would erase something that the person hasn't seen.
+fn is_unseen<T: Equal>(saved: T?, seen: T?, wanted: T) -> Bool {
+  saved is some(it) and seen != it and wanted != it
+}
+
 // Adds a living thing, or replaces the one with this id. Here and for links and names, `seen` is
 // what the person was looking at when they began their change.
 pub fn FoodWeb.put_species(edit self, id: Id, species: Species, seen: Species? = none) {
   // Nothing is lost but what they saw.
   claim every key, kept in old @species { @species.get(key) == kept or seen == kept }
-  claim @species.get(id) == species
+  claim fails == not [none, seen, species].has(old @species.get(id))
+  claim if fails { identical(self, old self) } else { @species.get(id) == species }
   claim every other: Id {
     other == id or @species.get(other) == (old @species).get(other)
   }
 
   claim identical(@links, old @links) and identical(@names, old @names)
 
+  if is_unseen(@species.get(id), seen, species) { fail ChangedMeanwhile {} }
   @species[id] = species
 }
 
@@ -99,12 +109,16 @@ pub fn FoodWeb.remove_species(edit self, id: Id) {
 // Adds a link exactly as it's given, or replaces the one with this id.
 pub fn FoodWeb.put_link(edit self, id: Id, link: Link, seen: Link? = none) {
   claim every key, kept in old @links { @links.get(key) == kept or seen == kept }
-  claim succeeds == (old @species.has(link.eater) and old @species.has(link.food))
+  claim succeeds
+    == (old @species.has(link.eater)
+      and old @species.has(link.food)
+      and [none, seen, link].has(old @links.get(id)))
   claim if fails { identical(self, old self) } else { @links.get(id) == link }
   claim every other: Id { other == id or @links.get(other) == (old @links).get(other) }
   claim identical(@species, old @species) and identical(@names, old @names)
 
   if not @species.has(link.eater) or not @species.has(link.food) { fail UnknownSpecies {} }
+  if is_unseen(@links.get(id), seen, link) { fail ChangedMeanwhile {} }
   @links[id] = link
 }
 
@@ -119,7 +133,9 @@ pub fn FoodWeb.remove_link(edit self, id: Id) {
 // Adds a local name exactly as it's given, or replaces the one with this id.
 pub fn FoodWeb.put_name(edit self, id: Id, name: LocalName, seen: LocalName? = none) {
   claim every key, kept in old @names { @names.get(key) == kept or seen == kept }
-  claim fails == (name.subject is :species(named) and not old @species.has(named))
+  claim fails
+    == ((name.subject is :species(named) and not old @species.has(named))
+      or not [none, seen, name].has(old @names.get(id)))
   claim if fails { identical(self, old self) } else { @names.get(id) == name }
   claim every other: Id { other == id or @names.get(other) == (old @names).get(other) }
   claim identical(@species, old @species) and identical(@links, old @links)
@@ -132,6 +148,7 @@ pub fn FoodWeb.put_name(edit self, id: Id, name: LocalName, seen: LocalName? = n
   claim if succeeds and not (old @names).has(id) { @newest_name(name.subject) == name.text }
 
   if name.subject is :species(named) and not @species.has(named) { fail UnknownSpecies {} }
+  if is_unseen(@names.get(id), seen, name) { fail ChangedMeanwhile {} }
   @names[id] = name
 }
 

@@ -36,17 +36,21 @@ pub fn label_of(subject: Subject) -> Text {
   }
 }
 
-pub fn put_species(id: Id, species: Species) { change(it => it.put_species(id, species)) }
+pub fn put_species(id: Id, species: Species, seen: Species?) {
+  change(it => it.put_species(id, species, seen))
+}
 
 pub fn move_species(id: Id, spot: Spot) { change(it => it.move_species(id, spot)) }
 
 pub fn remove_species(id: Id) { change(it => it.remove_species(id)) }
 
-pub fn put_link(id: Id, link: Link) { change(it => it.put_link(id, link)) }
+pub fn put_link(id: Id, link: Link, seen: Link?) { change(it => it.put_link(id, link, seen)) }
 
 pub fn remove_link(id: Id) { change(it => it.remove_link(id)) }
 
-pub fn put_name(id: Id, name: LocalName) { change(it => it.put_name(id, name)) }
+pub fn put_name(id: Id, name: LocalName, seen: LocalName?) {
+  change(it => it.put_name(id, name, seen))
+}
 
 pub fn remove_name(id: Id) { change(it => it.remove_name(id)) }
 

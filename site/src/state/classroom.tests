@@ -163,3 +163,24 @@ test "no run of changes, Undo, Redo and full storage erases a name that another 
     expect stored_web(tab).names.keys()[starter.web().names.size..] == theirs
   }
 }
+
+test "each form warns before it replaces another tab's correction, and keeps what was typed" {
+  (button, field, saved_field) = each(
+    ("Change Wolves", "Name", `"name":"Wolves"`),
+    ("Change the name ᐊᒪᕈᖅ amaruq", "Local name", `"text":"ᐊᒪᕈᖅ amaruq"`),
+    ("Change Wolves eat Caribou, from Starter lesson", "Who told us", `"source":"Starter lesson"`),
+  )
+  theirs = saved_with([]).replace(saved_field, saved_field.cut(':').0 + `:"theirs"`)
+  tab = open_in("Winter")
+  tab.click("Wolves")
+  tab.click(button)
+  tab.type(field, "mine")
+  tab.store(:unsent, "food-web", theirs, is_heard: each(true, false))
+  tab.click("Save")
+  expect tab.has_text(css("dialog [role=alert]"), "Another tab has changed this")
+  expect tab.stored(:unsent, "food-web") == theirs and tab.value(field) == "mine"
+  tab.click("Save")
+  expect web_file.to_text(stored_web(tab)).contains(`"mine"`)
+  tab.click("Undo")
+  expect tab.stored(:unsent, "food-web") == theirs
+}

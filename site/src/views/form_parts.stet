@@ -9,6 +9,8 @@ import ../rules/food_web { Id }
 import ../state/classroom
 import ../state/editing
 
+pub const changed_meanwhile = "Another tab has changed this since you opened it. Cancel to see that change, or save again to replace it with yours."
+
 // A click outside doesn't close it, so that a slip can't lose what has been typed.
 pub view FormDialog(
   title: Str,

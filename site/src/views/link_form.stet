@@ -1,7 +1,7 @@
 // Records who eats whom, when, and who told the class.
 import widgets/toasts
 import ../rules/feeding { Feeding }
-import ../rules/food_web { Id, Link }
+import ../rules/food_web { Id, Link, UnknownSpecies }
 import ../rules/seasons { Season }
 import ../rules/species { Words }
 import ../state/classroom
@@ -12,6 +12,7 @@ import ./form_parts { ChangeButton, FormDialog, SourceField, SpeciesOptions }
 // Either end of `pair` is "" if it's still to be chosen.
 pub view LinkForm(id: Id, pair: Feeding) {
   live saved = classroom.web.links.get(id)
+  var seen = @saved
   var eater = pair.eater
   var food = pair.food
   var ticked: List<Season> = @saved?.seasons else []
@@ -28,8 +29,13 @@ pub view LinkForm(id: Id, pair: Feeding) {
     if @ticked.is_empty() { return refuse("Choose at least one season.") }
     teller = Words.of(@source) else return refuse("Say who told you, or which lesson it's from.")
     link = Link { eater: @eater, food: @food, seasons: @ticked, source: teller, note: @note }
-    classroom.put_link(id, link) catch _ {
-      return refuse("One of them has just been removed from the web.")
+    classroom.put_link(id, link, @seen) catch e {
+      if e is UnknownSpecies(_) {
+        return refuse("One of them has just been removed from the web.")
+      }
+
+      @seen = @saved
+      return refuse(form_parts.changed_meanwhile)
     }
 
     toasts.show(confirmation(link), kind: :success)

@@ -1,6 +1,6 @@
 // The local names of a living thing or a season, and the form for one.
 import widgets/toasts
-import ../rules/food_web { Id, LocalName, Subject }
+import ../rules/food_web { Id, LocalName, Subject, UnknownSpecies }
 import ../rules/species { Words }
 import ../state/classroom
 import ../state/editing
@@ -33,6 +33,7 @@ pub view ChangeNameButton(id: Id, name: LocalName) {
 
 pub view NameForm(id: Id, subject: Subject) {
   live saved = classroom.web.names.get(id)
+  var seen = @saved
   var text: Text = @saved?.text else ""
   var source: Text = @saved?.source else ""
   var problem: Text? = none
@@ -41,8 +42,10 @@ pub view NameForm(id: Id, subject: Subject) {
     typed = Words.of(@text) else return refuse("Type the name.")
     teller = Words.of(@source) else return refuse("Say who told you this name.")
     name = LocalName { subject, text: typed, source: teller }
-    classroom.put_name(id, name) catch _ {
-      return refuse("They have just been removed from the web.")
+    classroom.put_name(id, name, @seen) catch e {
+      if e is UnknownSpecies(_) { return refuse("They have just been removed from the web.") }
+      @seen = @saved
+      return refuse(form_parts.changed_meanwhile)
     }
 
     editing.close()

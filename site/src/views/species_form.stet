@@ -2,7 +2,7 @@
 import unicode
 import widgets/dialog
 import ../geometry/spots
-import ../rules/food_web { Id }
+import ../rules/food_web { ChangedMeanwhile, Id }
 import ../rules/species { Habitat, Picture, Species, Words }
 import ../state/classroom
 import ../state/editing
@@ -12,6 +12,7 @@ import ./portrait { Portrait }
 
 pub view SpeciesForm(id: Id) {
   live saved = classroom.web.species.get(id)
+  var seen = @saved
   var name: Text = @saved?.name else ""
   var habitat = @saved?.habitat else :land
   var picture = @saved?.picture else :tracks
@@ -34,7 +35,11 @@ pub view SpeciesForm(id: Id) {
     }
 
     species = Species { name: typed, picture: @picture, habitat: @habitat, spot }
-    classroom.put_species(id, species)
+    classroom.put_species(id, species, @seen) catch ChangedMeanwhile(_) {
+      (@seen, @problem) = (@saved, form_parts.changed_meanwhile)
+      return
+    }
+
     viewing.show(:explore)
     viewing.visit(id)
     editing.close()
