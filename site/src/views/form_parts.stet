@@ -1,6 +1,7 @@
 // What the forms have in common.
 import icons { Icon }
 import locale
+import router
 import text_search
 import widgets/combobox
 import widgets/dialog
@@ -11,7 +12,8 @@ import ../state/editing
 
 pub const changed_meanwhile = "Another tab has changed this since you opened it. Cancel to see that change, or save again to replace it with yours."
 
-// A click outside doesn't close it, so that a slip can't lose what has been typed.
+// A slip can't lose what has been typed: neither Escape nor a click outside closes it then, and the
+// browser asks before a reload.
 pub view FormDialog(
   title: Str,
   problem: Str?,
@@ -20,11 +22,27 @@ pub view FormDialog(
   on.remove,
   children: view(),
 ) {
-  <dialog.AlertDialog class="form" aria-label={title} on.close={editing.close()}>
-    <form on.submit={on.save()}>
+  var is_touched = false
+  var was_held_open = false
+
+  task guard_typing {
+    run while @is_touched
+
+    await router.ask_before_leaving("Leave without saving what you typed?")
+  }
+
+  fn escape() {
+    if @is_touched { @was_held_open = true } else { editing.close() }
+  }
+
+  <dialog.AlertDialog class="form" aria-label={title} on.close={escape()}>
+    <form on.input={@is_touched = true} on.submit={on.save()}>
       <h2 class="typed">{title}</h2>
       children()
       if problem is some(message) { <p class="alert danger typed" role="alert">{message}</p> }
+      if @was_held_open {
+        <p class="muted" role="status">"Save this, or choose Cancel to throw it away."</p>
+      }
       <footer>
         if can_remove {
           <button type="button" class="ghost danger remove" on.click={on.remove()}>"Remove"</button>

@@ -29,21 +29,16 @@ fn open_form(button: Str) -> BrowserTab {
   tab
 }
 
-test "only Cancel or a yes throws away what has been typed in a form" {
+test "Escape keeps what has been typed in a form, and Cancel throws it away" {
   (button, field) = fields[each(0..fields.size)]
   tab = open_form(button)
   tab.type(field, "Ataata")
 
-  // The second Escape of each pair answers the question that the first one brings up.
+  // A browser lets a dialog refuse only so many Escapes in a row.
   for _ in 0..4 { tab.press("escape") }
   expect tab.value(field) == "Ataata"
-  if each(true, false) {
-    tab.click("Cancel")
-  } else {
-    tab.press("escape")
-    tab.click("Throw it away")
-  }
-
+  expect tab.is_visible("Save this, or choose Cancel to throw it away.")
+  tab.click("Cancel")
   expect tab.count(css("dialog")) == 0 and tab.is_disabled("Undo")
   tab.reload()
   expect tab.browser_messages().is_empty()
