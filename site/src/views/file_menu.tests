@@ -1,5 +1,5 @@
 import test_tabs { BrowserTab, css, open_tab, role }
-import ../steps { add_name, add_species, open_file, open_in, tokens }
+import ../steps { add_link, add_name, add_species, open_file, open_in, tokens }
 
 with test_tabs
 
@@ -63,4 +63,13 @@ test "saved text that can't be read is reported, and can be rescued" {
   tab.reload()
   tab.click("Download what was saved")
   expect tab.downloads()[0].body == `{"species": "nanuq`.bytes
+}
+
+test "a link that the browser couldn't save isn't called saved, or left without a question" {
+  tab = open_in("Winter")
+  tab.set_storage_full(true)
+  add_link(tab, "Wolves", "Lemmings", ["Winter"], "Ataata")
+  is_called_saved = tab.screen().contains("Saved: Wolves eat Lemmings.")
+  tab.reload()
+  expect (is_called_saved, tab.browser_messages()) == (false, ["Leave site?"])
 }
