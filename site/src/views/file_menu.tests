@@ -73,3 +73,35 @@ test "a link that the browser couldn't save isn't called saved, or left without 
   tab.reload()
   expect (is_called_saved, tab.browser_messages()) == (false, ["Leave site?"])
 }
+
+type Work = name | link | living_thing | move | removal | new_web | undo
+
+fn work_on(tab: BrowserTab, work: Work) {
+  match work {
+    :name => add_name(tab, "tulugaq", "Ataata")
+    :link => add_link(tab, "Wolves", "Lemmings", ["Winter"], "Ataata")
+    :living_thing => add_species(tab, "Ravens")
+    :move => tab.press_in("Wolves", "down")
+    :removal => {
+      tab.click("Wolves")
+      steps.remove_species(tab, "Wolves")
+    }
+    :new_web => {
+      choose(tab, "Start an empty web")
+      tab.click("Replace")
+    }
+    :undo => tab.click("Undo")
+  }
+}
+
+test "the browser asks before leaving exactly when some work hasn't been saved" {
+  set_time_limit(120s)
+  (work, is_full) = (Work.all[each(0..Work.all.size)], each(true, false))
+  tab = open_in("Winter")
+  work_on(tab, :move)
+  tab.set_storage_full(is_full)
+  work_on(tab, work)
+  expect tab.screen().contains("Saved") == (work == :link and not is_full)
+  tab.reload()
+  expect tab.browser_messages().has("Leave site?") == is_full
+}
