@@ -1,6 +1,7 @@
 // Saves the web to a file, opens one, prints, or starts again.
 import browser
 import icons { Icon }
+import router
 import uploads
 import widgets/dialog
 import widgets/menus
@@ -49,6 +50,12 @@ pub view FileMenu() {
 
 // Says so when the class's work is at risk, and offers a way to rescue it.
 pub view StorageWarnings() {
+  task guard_unsaved_work {
+    run while classroom.has_save_failed
+
+    await router.ask_before_leaving("Leave, and lose what this browser couldn't save?")
+  }
+
   if classroom.has_save_failed {
     <div class="alert danger" role="alert">
       <p>"This browser couldn't save your last change."</p>

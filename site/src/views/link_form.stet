@@ -38,7 +38,7 @@ pub view LinkForm(id: Id, pair: Feeding) {
       return refuse(form_parts.changed_meanwhile)
     }
 
-    toasts.show(confirmation(link), kind: :success)
+    if not classroom.has_save_failed { toasts.show(confirmation(link), kind: :success) }
     editing.close()
   }
 
