@@ -105,3 +105,23 @@ test "the browser asks before leaving exactly when some work hasn't been saved" 
   tab.reload()
   expect tab.browser_messages().has("Leave site?") == is_full
 }
+
+const damaged = `{"species": "nanuq`
+
+fn open_damaged() -> BrowserTab {
+  tab = open_in("Winter")
+  tab.store(:unsent, "food-web", damaged)
+  tab.reload()
+  tab
+}
+
+fn rescue(tab: BrowserTab) -> Text {
+  choose(tab, "Download the web that couldn't be read")
+  tab.downloads()[0].text()
+}
+
+test "a web that can't be read can still be rescued after a pupil has moved an animal" {
+  tab = open_damaged()
+  work_on(tab, :move)
+  expect rescue(tab) == damaged
+}
