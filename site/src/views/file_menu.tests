@@ -125,3 +125,21 @@ test "a web that can't be read can still be rescued after a pupil has moved an a
   work_on(tab, :move)
   expect rescue(tab) == damaged
 }
+
+test "no work, and no reload, takes away the way to rescue a web that couldn't be read" {
+  set_time_limit(120s)
+  tab = open_damaged()
+  work = Work.all[each(0..Work.all.size)]
+  if work == :undo { work_on(tab, :move) }
+  work_on(tab, work)
+  if each(true, false) { tab.reload() }
+  expect rescue(tab) == damaged
+}
+
+test "no rescue is offered if the web could always be read" {
+  tab = open_in("Winter")
+  work_on(tab, :move)
+  tab.click("File")
+  expect tab.is_visible("Save a copy")
+    and not tab.is_visible("Download the web that couldn't be read")
+}
