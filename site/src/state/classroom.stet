@@ -17,6 +17,13 @@ live store = storage.slot(
   on.outside_change: @history.clear(),
 )
 
+// The store moves text that it couldn't read to this key, when it first saves over it.
+live set_aside = storage.slot("{storage_key}.unread", "", from_text: found_text, to_text: same_text, area: :unsent)
+
+fn same_text(text: Text) -> Text { text }
+
+fn found_text(text: Str) -> Text? { text }
+
 var history = undo.History<FoodWeb>.new(200)
 
 pub live web = @store.value
@@ -24,8 +31,11 @@ pub live can_undo = @history.can_undo()
 pub live can_redo = @history.can_redo()
 pub live has_save_failed = @store.has_failed
 pub live is_unreadable = @store.is_unreadable
+pub live has_unreadable_text = @is_unreadable or @set_aside.found is not none
 
-pub fn stored_text() -> Text { Storage.get(:unsent, storage_key) else "" }
+pub fn unreadable_text() -> Text {
+  if @is_unreadable { Storage.get(:unsent, storage_key) else "" } else { @set_aside.value }
+}
 
 pub fn name_of(id: Id) -> Text { @web.species.get(id)?.name else "" }
 

@@ -44,6 +44,12 @@ pub view FileMenu() {
         <Icon name={icons.rotate_ccw}/>
         "Go back to the starter"
       </button>
+      if classroom.has_unreadable_text {
+        <button class="ghost" on.click={download_unreadable()}>
+          <Icon name={icons.life_buoy}/>
+          "Download the web that couldn't be read"
+        </button>
+      }
     </div>
   </menus.Popover>
 }
@@ -67,18 +73,18 @@ pub view StorageWarnings() {
       <p>
         "The web that was saved here can't be read, so this is the starter. Keep what was saved before you change anything."
       </p>
-      <button
-        class="small"
-        on.click={Files.download(File([classroom.stored_text()], "unreadable-web.txt"))}
-      >
-        "Download what was saved"
-      </button>
+      <button class="small" on.click={download_unreadable()}>"Download what was saved"</button>
     </div>
   }
 }
 
 fn save_copy() {
   Files.download(File([web_file.to_text(classroom.web)], web_file.name))
+  menus.close_popover()
+}
+
+fn download_unreadable() {
+  Files.download(File([classroom.unreadable_text()], "unreadable-web.txt"))
   menus.close_popover()
 }
 
