@@ -1,0 +1,27 @@
+// What a mouse can find out by pointing, a keyboard can by moving the focus.
+import test_tabs { BrowserTab, css, role, wait }
+import ./steps { open_in }
+
+with test_tabs
+
+fn tip_after(tab: BrowserTab, target: Str, key: Str) -> List<Text> {
+  tab.press_in(target, key)
+  wait(1s)
+  tab.texts(role(:tooltip))
+}
+
+test "a season's months and a picture's name show when the keyboard comes to them" {
+  tab = open_in("Winter")
+  expect tip_after(tab, "Spring", "tab") == ["About July and August"]
+  tab.click("Add a living thing")
+  expect tip_after(tab, "Where it's drawn", "tab") == ["tracks"]
+  expect tip_after(tab, "tracks", "right") == ["bear"]
+}
+
+const token_styles: [u8] = embed "views/species_token.css"
+
+// A page test can't read a color, and the look's own outline is lost against the sea.
+test "an animal that has the keyboard's focus stands out as one under the pointer does" {
+  rules = token_styles.utf8_lossy().lines().filter(line => line.contains(":hover"))
+  expect not rules.is_empty() and rules.all(line => line.contains(":focus-visible"))
+}
