@@ -1,6 +1,6 @@
 // What a mouse can find out by pointing, a keyboard can by moving the focus.
 import test_tabs { BrowserTab, css, role, wait }
-import ./steps { open_in }
+import ./steps { ask, open_in }
 
 with test_tabs
 
@@ -24,4 +24,22 @@ const token_styles: [u8] = embed "views/species_token.css"
 test "an animal that has the keyboard's focus stands out as one under the pointer does" {
   rules = token_styles.utf8_lossy().lines().filter(line => line.contains(":hover"))
   expect not rules.is_empty() and rules.all(line => line.contains(":focus-visible"))
+}
+
+// A browser shows a `title` only under the pointer, while a `data-tip` follows the focus too.
+test "no screen or form keeps words in a title" {
+  set_time_limit(120s)
+  tab = open_in("Summer")
+  ask(tab, "Arctic cod", "Ringed seals")
+  for button in ["What if?", "Explore", "Whole web", "Notebook"] {
+    tab.click(button)
+    expect (button, tab.count(css("body [title]"))) == (button, 0)
+  }
+
+  tab.click("Explore")
+  for button in ["Add a living thing", "Add a link", "Add a local name"] {
+    tab.click(button)
+    expect (button, tab.count(css("body [title]"))) == (button, 0)
+    tab.click("Cancel")
+  }
 }
