@@ -20,7 +20,7 @@ view SeasonButton(season: Season) {
     aria-label={season.label}
     aria-description={@verdict.map(it => wording.verdict_label(it))}
     aria-pressed={season == viewing.season}
-    title="About {season.months}"
+    data-tip="About {season.months}"
     data-season={season.name}
     on.click={viewing.choose_season(season)}
   >

@@ -64,11 +64,12 @@ pub view SpeciesForm(id: Id) {
     <fieldset class="pictures">
       <legend>"Picture"</legend>
       for choice in Picture.all {
-        <label title={choice.name}>
+        <label>
           <input
             type="radio"
             name="picture"
             aria-label={choice.name}
+            data-tip={choice.name}
             checked={choice == @picture}
             on.change={@picture = choice}
           />

@@ -13,12 +13,18 @@
   animation: appear 0.5s;
   transition: left 0.5s, top 0.5s, scale 0.5s, opacity 0.3s;
 
-  &:hover { --rim: #ffd966; z-index: 1 }
+  &:hover, &:focus-visible { --rim: #ffd966; z-index: 1 }
+
+  /* Two tones, so that one of them shows on any scenery. */
+  &:focus-visible { --rim-width: 10; outline: calc(3 * var(--unit)) solid var(--ink); outline-offset: calc(2 * var(--unit)) }
+
   &.carried { z-index: 2; cursor: grabbing; transition: none }
   &.here { --rim: #ffd966; --rim-width: 6 }
-  &.resting { filter: grayscale(1); opacity: 0.7 }
+  &.resting:not(:focus-visible) { opacity: 0.7 }
   &.faint:not(:hover, :focus-visible) { opacity: 0.6 }
 }
+
+.resting > :global(*) { filter: grayscale(1) }
 
 .token :global(.mark), .supposed {
   --mark-size: calc(32 * var(--unit));
