@@ -1,4 +1,4 @@
-import test_tabs { css }
+import test_tabs { BrowserTab, css }
 import ../steps { add_link, add_name, open_in }
 
 with test_tabs
@@ -40,4 +40,17 @@ test "a name can be found by its syllabics" {
   tab.type(css(".local-names input[type=search]"), "ᑐᒃᑐ")
   expect tab.texts(css(".local-names td .typed"))
     == ["Caribou", "ᑐᒃᑐ tuktu", "Starter word list, to check with a speaker"]
+}
+
+fn most_lines(tab: BrowserTab, target: Str) -> Int {
+  tallest = tab.bounding_boxes(target).map(box => box.height).max() else 0.0
+  (tallest / 22.0).round().to_int_clamped(0, 99)
+}
+
+test "the printed notebook doesn't break a name into pieces" {
+  tab = open_in("Winter")
+  tab.click("Notebook")
+  tab.resize(720, 1000)
+  tab.set_printing(true)
+  expect most_lines(tab, css(".links td b", text: "Amphipods")) == 1
 }
