@@ -1,4 +1,4 @@
-import test_tabs { BrowserTab, css }
+import test_tabs { BoundingBox, css }
 import ../steps { add_link, add_name, open_in }
 
 with test_tabs
@@ -42,15 +42,32 @@ test "a name can be found by its syllabics" {
     == ["Caribou", "ᑐᒃᑐ tuktu", "Starter word list, to check with a speaker"]
 }
 
-fn most_lines(tab: BrowserTab, target: Str) -> Int {
-  tallest = tab.bounding_boxes(target).map(box => box.height).max() else 0.0
-  (tallest / 22.0).round().to_int_clamped(0, 99)
-}
+fn lines_in(box: BoundingBox) -> Int { (box.height / 22.0).round().to_int_clamped(0, 99) }
 
 test "the printed notebook doesn't break a name into pieces" {
   tab = open_in("Winter")
   tab.click("Notebook")
   tab.resize(720, 1000)
   tab.set_printing(true)
-  expect most_lines(tab, css(".links td b", text: "Amphipods")) == 1
+  expect tab.bounding_boxes(css(".links td b", text: "Amphipods")).all(box => lines_in(box) == 1)
+}
+
+test "at any width, on a screen or on paper, no name in the notebook has more lines than words" {
+  set_time_limit(120s)
+  tab = open_in("Winter")
+  tab.click("Notebook")
+  is_printing = each(false, true)
+  tab.set_printing(is_printing)
+  for width in [360, 660, 720, 820, 1000, 1280] {
+    tab.resize(width, 3000)
+    names = css(".links td b, .local-names td:nth-child(-n+2) .typed")
+    boxes = tab.bounding_boxes(names)
+    for index, name in tab.texts(names) {
+      expect (width, name, lines_in(boxes[index]) <= name.words().list().size)
+        == (width, name, true)
+    }
+
+    // A screen can scroll a table sideways, but paper can't.
+    if is_printing { expect not tab.overflows_horizontally(css("html, .rows")) }
+  }
 }
