@@ -24,6 +24,14 @@ small { color: var(--muted-foreground) }
 
 .pictured { --portrait-size: 2rem; display: inline-flex; align-items: center; gap: 8px; vertical-align: middle }
 
+/* A name may break anywhere, so a table would otherwise squeeze its column to a letter or two. */
+.pictured :global(b) { min-width: 6.5em }
+.local-names .typed { display: inline-block; min-width: 9em }
+
+@media print {
+  .rows :global(.wrap) { min-width: 6em }
+}
+
 @media screen {
   .rows { max-height: 60vh }
 }

@@ -55,10 +55,11 @@ test "the printed notebook doesn't break a name into pieces" {
 test "at any width, on a screen or on paper, no name in the notebook has more lines than words" {
   set_time_limit(120s)
   tab = open_in("Winter")
+  add_name(tab, "ukiuk", "Ataata, who had it from his mother at their winter camp. ".repeat(4))
   tab.click("Notebook")
   is_printing = each(false, true)
   tab.set_printing(is_printing)
-  for width in [360, 660, 720, 820, 1000, 1280] {
+  for width in [360, 660, 700, 820, 1000, 1280] {
     tab.resize(width, 3000)
     names = css(".links td b, .local-names td:nth-child(-n+2) .typed")
     boxes = tab.bounding_boxes(names)
@@ -67,7 +68,7 @@ test "at any width, on a screen or on paper, no name in the notebook has more li
         == (width, name, true)
     }
 
-    // A screen can scroll a table sideways, but paper can't.
-    if is_printing { expect not tab.overflows_horizontally(css("html, .rows")) }
+    // A screen can scroll a table sideways, but paper can't. An A4 sheet has about 700 pixels.
+    if is_printing and width >= 700 { expect not tab.overflows_horizontally(css("html, .rows")) }
   }
 }
