@@ -1,5 +1,5 @@
 import test_tabs { BrowserTab, css }
-import ../steps { ask, open_in }
+import ../steps { add_link, ask, open_in }
 
 with test_tabs
 
@@ -70,4 +70,18 @@ test "the answer is given for every season of the year" {
   tab.click("Spring")
   expect tab.texts(css(".route[data-tone=rise] .stop b"))
     == ["Fewer Arctic cod", "Fewer Belugas", "Fewer Polar bears", "More Ringed seals"]
+}
+
+fn choices(tab: BrowserTab) -> List<Text> {
+  tab.texts(css(".route[data-tone=rise] .alternatives button"))
+}
+
+test "two routes through the same animals aren't offered in the same words" {
+  tab = open_in("Summer")
+  add_link(tab, "Arctic cod", "Arctic char", ["Summer"], "Ataata")
+  add_link(tab, "Arctic char", "Arctic cod", ["Summer"], "Ataata")
+  add_link(tab, "Amphipods", "Arctic char", ["Summer"], "Ataata")
+  ask(tab, "Arctic cod", "Amphipods")
+  expect choices(tab).count(it => it.starts_with("Through Arctic char")) == 2
+  expect Set.of(choices(tab)).size == choices(tab).size
 }
