@@ -81,8 +81,9 @@ fn expect_route(tab: BrowserTab, tone: Str, walks: [Walk]) {
   lit = ".travel[data-tone={tone}]"
   expect shown.is_empty() == walks.is_empty()
   expect tab.count(css(lit)) == max(shown.size - 1, 0)
-  expect tab.count(css(".route[data-tone={tone}] .alternatives button"))
-    == if walks.size > 1 { walks.size } else { 0 }
+  choices = tab.texts(css(".route[data-tone={tone}] .alternatives button"))
+  expect choices.size == if walks.size > 1 { walks.size } else { 0 }
+  expect Set.of(choices).size == choices.size
   if walks.is_empty() { return }
   expect walks.any(walk => {
     walk.words() == shown and walk.crossed.all(link => tab.count(css("{arrow(link)} {lit}")) == 1)
