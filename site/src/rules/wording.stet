@@ -51,3 +51,8 @@ pub fn reason(way: Way, shift: Shift, eater: Str, food: Str) -> Text {
 pub fn way_through(names: [Text]) -> Text {
   if names.is_empty() { "Directly" } else { "Through {names.join(", then ")}" }
 }
+
+// Says who eats whom at each step. Each meal is an eater and its food.
+pub fn meals_on_the_way(meals: [(Text, Text)]) -> Text {
+  meals.map(((eater, food)) => "{eater} eat {food}").join(" and ")
+}

@@ -93,8 +93,18 @@ view Alternatives(toward: Shift, shown: Route) {
         aria-pressed={route == shown}
         on.click={comparing.choose(toward, route)}
       >
-        {wording.way_through(route[1..].map(step => classroom.name_of(step.from)))}
+        {label_among(@offered, route)}
       </button>
     }
   </div>
+}
+
+// Where living things eat each other, two routes can have the same stops, and differ in their
+// meals.
+fn label_among(offered: [Route], route: Route) -> Text {
+  stops = route.map(step => step.from)
+  through = wording.way_through(stops[1..].map(id => classroom.name_of(id)))
+  if offered.count(other => other.map(step => step.from) == stops) == 1 { return through }
+  meals = route.map(step => (classroom.name_of(step.eater()), classroom.name_of(step.food())))
+  "{through}, where {wording.meals_on_the_way(meals)}"
 }

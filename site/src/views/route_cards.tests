@@ -82,6 +82,9 @@ test "two routes through the same animals aren't offered in the same words" {
   add_link(tab, "Arctic char", "Arctic cod", ["Summer"], "Ataata")
   add_link(tab, "Amphipods", "Arctic char", ["Summer"], "Ataata")
   ask(tab, "Arctic cod", "Amphipods")
-  expect choices(tab).count(it => it.starts_with("Through Arctic char")) == 2
+  expect choices(tab).filter(it => it.starts_with("Through Arctic char")) == [
+    "Through Arctic char, where Arctic cod eat Arctic char and Amphipods eat Arctic char",
+    "Through Arctic char, where Arctic char eat Arctic cod and Arctic char eat Amphipods",
+  ]
   expect Set.of(choices(tab)).size == choices(tab).size
 }
