@@ -76,15 +76,30 @@ fn choices(tab: BrowserTab) -> List<Text> {
   tab.texts(css(".route[data-tone=rise] .alternatives button"))
 }
 
-test "two routes through the same animals aren't offered in the same words" {
+fn ask_where_char_eat_and_are_eaten() -> BrowserTab {
   tab = open_in("Summer")
   add_link(tab, "Arctic cod", "Arctic char", ["Summer"], "Ataata")
   add_link(tab, "Arctic char", "Arctic cod", ["Summer"], "Ataata")
   add_link(tab, "Amphipods", "Arctic char", ["Summer"], "Ataata")
   ask(tab, "Arctic cod", "Amphipods")
+  tab
+}
+
+test "two routes through the same animals aren't offered in the same words" {
+  tab = ask_where_char_eat_and_are_eaten()
   expect choices(tab).filter(it => it.starts_with("Through Arctic char")) == [
     "Through Arctic char, where Arctic cod eat Arctic char and Amphipods eat Arctic char",
     "Through Arctic char, where Arctic char eat Arctic cod and Arctic char eat Amphipods",
   ]
   expect Set.of(choices(tab)).size == choices(tab).size
+}
+
+test "a list of routes that has to scroll still gives each button room for its words" {
+  set_time_limit(120s)
+  tab = ask_where_char_eat_and_are_eaten()
+  heights =
+    tab.bounding_boxes(css(".route[data-tone=rise] .alternatives button")).map(it => it.height)
+
+  // "Directly" takes one line, and the fourth route takes at least three.
+  expect heights[3] > 2.0 * heights[0]
 }
