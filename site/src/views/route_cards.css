@@ -43,7 +43,7 @@ ol, li { margin: 0; padding: 0; list-style: none }
 
 small { display: block; color: var(--muted-foreground); font-size: 0.75rem }
 
-.alternatives { display: grid; gap: 4px; max-height: 14rem; overflow-y: auto }
+.alternatives { display: grid; grid-auto-rows: max-content; gap: 4px; max-height: 14rem; overflow-y: auto }
 
 .alternatives button {
   padding: 4px 8px;
