@@ -29,6 +29,20 @@ claim before classroom.replace_web(_) { dialog.confirm returned true }
 claim before classroom.remove_species(_) { dialog.confirm returned true }
 claim before FoodWeb.remove_species(_, _) { dialog.confirm returned true }
 
+// These are all the ways to change the web, so new code can't go around that yes by another.
+claim never uses Storage.set except [
+  classroom.put_species,
+  classroom.move_species,
+  classroom.remove_species,
+  classroom.put_link,
+  classroom.remove_link,
+  classroom.put_name,
+  classroom.remove_name,
+  classroom.replace_web,
+  classroom.undo,
+  classroom.redo,
+]
+
 // Whatever is saved goes through Undo's history.
 claim never uses Storage.set except [classroom.change, classroom.undo, classroom.redo]
 

@@ -18,7 +18,8 @@ live store = storage.slot(
 )
 
 // The store moves text that it couldn't read to this key, when it first saves over it.
-live set_aside = storage.slot("{storage_key}.unread", "", from_text: found_text, to_text: same_text, area: :unsent)
+live set_aside =
+  storage.slot("{storage_key}.unread", "", from_text: found_text, to_text: same_text, area: :unsent)
 
 fn same_text(text: Text) -> Text { text }
 
