@@ -67,6 +67,11 @@ pub fn answer(web: FoodWeb, question: Question) -> Map<Id, Answer> {
     }
   }
 
+  // No route is counted twice.
+  claim every _, found in result {
+    found.rising.all_distinct(it => it) and found.falling.all_distinct(it => it)
+  }
+
   // When routes suggest opposite effects, the answer is uncertain, and only then.
   claim every target, found in result {
     (found.verdict() == :uncertain)
@@ -94,6 +99,10 @@ pub fn answer(web: FoodWeb, question: Question) -> Map<Id, Answer> {
 }
 
 fn sort_routes(found: [Route], shift: Shift, target: Id) -> Answer {
+  claim if found.all_distinct(it => it) {
+    result.rising.all_distinct(it => it) and result.falling.all_distinct(it => it)
+  }
+
   arriving = found.filter(route => route.last() is some(step) and step.to == target)
   Answer {
     rising: arriving.filter(route => push(shift, route) == :more),
@@ -113,6 +122,16 @@ pub fn disagreement(shift: Shift, first: Route, second: Route) -> Disagreement? 
         first[i].to == found.clashes_at
           and second[j].to == found.clashes_at
           and push(shift, first[..i + 1]) != push(shift, second[..j + 1])
+      }
+    }
+  }
+
+  // The first route meets no clash before that one.
+  claim if result is some(found) {
+    every i in 0..first.size {
+      if second.find_where(other => other.to == first[i].to) is some(j)
+          and push(shift, first[..i + 1]) != push(shift, second[..j + 1]) {
+        any earlier in 0..=i { first[earlier].to == found.clashes_at }
       }
     }
   }

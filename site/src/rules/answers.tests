@@ -60,7 +60,6 @@ test "routes can run together before they part" {
 
 type Small = Int where 0 <= it <= 4
 
-// The proofs leave out that no route is listed twice.
 test "opposite routes always have a disagreement to show" (pairs: List<(Small, Small)>) {
   names = ["a", "b", "c", "d", "e"]
   links = pairs.filter(((eater, food)) => eater != food)

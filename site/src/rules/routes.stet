@@ -67,9 +67,28 @@ fn lengthen(start: Id, routes: [Route], steps: [Step]) -> List<Route> {
         and can_follow(start, longer[..longer.size - 1], longer[longer.size - 1]))
   }
 
+  claim if routes.all_distinct(it => it) and steps.all_distinct(it => it) {
+    result.all_distinct(it => it)
+  }
+
   var found = List<Route>()
-  for route in routes {
-    for step in steps {
+  for i, route in routes {
+    invariant every done in found { done.size > 0 and routes[..i].has(done[..done.size - 1]) }
+    invariant if routes.all_distinct(it => it) and steps.all_distinct(it => it) {
+      found.all_distinct(it => it)
+    }
+
+    for j, step in steps {
+      invariant every done in found {
+        done.size > 0
+          and (routes[..i].has(done[..done.size - 1])
+            or (done[..done.size - 1] == route and steps[..j].has(done[done.size - 1])))
+      }
+
+      invariant if routes.all_distinct(it => it) and steps.all_distinct(it => it) {
+        found.all_distinct(it => it)
+      }
+
       if can_follow(start, route, step) { found.push(route + [step]) }
     }
   }
@@ -84,6 +103,8 @@ pub fn routes_from(web: FoodWeb, season: Season, start: Id, reach: Reach) -> Lis
     result.has(route) == (1 <= route.size <= reach and is_route(web, season, start, route))
   }
 
+  claim result.all_distinct(it => it)
+
   steps = steps_in(web, season).keys()
   var found = List<Route>(), longest: List<Route> = [[]]
   for length in 0..reach {
@@ -94,6 +115,8 @@ pub fn routes_from(web: FoodWeb, season: Season, start: Id, reach: Reach) -> Lis
     invariant every route: Route {
       found.has(route) == (1 <= route.size <= length and is_route(web, season, start, route))
     }
+
+    invariant longest.all_distinct(it => it) and found.all_distinct(it => it)
 
     longest = lengthen(start, longest, steps)
     found.extend(longest)
