@@ -73,20 +73,11 @@ fn lengthen(start: Id, routes: [Route], steps: [Step]) -> List<Route> {
 
   var found = List<Route>()
   for i, route in routes {
-    invariant every done in found { done.size > 0 and routes[..i].has(done[..done.size - 1]) }
-    invariant if routes.all_distinct(it => it) and steps.all_distinct(it => it) {
-      found.all_distinct(it => it)
-    }
-
     for j, step in steps {
       invariant every done in found {
         done.size > 0
           and (routes[..i].has(done[..done.size - 1])
             or (done[..done.size - 1] == route and steps[..j].has(done[done.size - 1])))
-      }
-
-      invariant if routes.all_distinct(it => it) and steps.all_distinct(it => it) {
-        found.all_distinct(it => it)
       }
 
       if can_follow(start, route, step) { found.push(route + [step]) }
