@@ -107,23 +107,22 @@ fn expect_arrows(tab: BrowserTab, links: [Told]) {
   expect links.all(link => tab.count(css(arrow(link))) == 1)
 }
 
-test "the arrows, marks and routes are those of the chosen season, shift and length" {
+test "the arrows, marks and routes are those of the chosen season and shift" {
   set_time_limit(120s)
-  (shift, reach) = (each(Shift.fewer, Shift.more), each(1, 2, 3))
+  (shift, batch) = (each(Shift.fewer, Shift.more), each(1, 2, 3))
   tab = open_tab("/")
   tab.click("What if?")
   tab.type("Fewer or more", shift.name)
-  tab.click(reach.with_noun("link", "links"))
   var met = Set<Verdict>()
   for round in 0..8 {
-    tellings = tellings_from(100 * reach + 10 * Int(shift) + round)
+    tellings = tellings_from(100 * batch + 10 * Int(shift) + round)
     save_from_another_tab(tab, tellings)
     tab.type("What changes", "a")
     for season in [Season.summer, :winter] {
       tab.click(season.label)
       links = Set.of(tellings.filter(it => it.is_in_summer == (season == :summer))).keys()
       expect_arrows(tab, links)
-      walks = onward(Walk { stops: [(:a, shift)], crossed: [] }, links, reach)
+      walks = onward(Walk { stops: [(:a, shift)], crossed: [] }, links, 3)
       for target in [Animal.b, :c, :d, :e] {
         tab.type("Who is affected", target.name)
         expect_answer(tab, season, walks, target)

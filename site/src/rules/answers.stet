@@ -1,6 +1,6 @@
 // Works out what a change in one living thing might mean for another.
 import ./food_web { FoodWeb, Id }
-import ./routes { Reach, Route, Step, is_route, routes_from }
+import ./routes { Route, Step, is_route, routes_from }
 import ./seasons { Season }
 
 pub type Shift = fewer | more
@@ -41,11 +41,12 @@ pub fn Answer.verdict(self) -> Verdict {
   }
 }
 
-pub data Question { change: Change, season: Season, reach: Reach }
+pub data Question { change: Change, season: Season }
 
-// Whether this is a short route, in season, that pushes `target` toward more or fewer.
+// Whether this is a route of up to three links, in season, that pushes `target` toward more or
+// fewer.
 spec fn pushes(web: FoodWeb, question: Question, route: Route, target: Id, toward: Shift) -> Bool {
-  1 <= route.size <= question.reach
+  1 <= route.size <= 3
     and is_route(web, question.season, question.change.species, route)
     and route[route.size - 1].to == target
     and push(question.change.shift, route) == toward
@@ -94,7 +95,7 @@ pub fn answer(web: FoodWeb, question: Question) -> Map<Id, Answer> {
   }
 
   Change { species, shift } = question.change
-  found = routes_from(web, question.season, species, question.reach)
+  found = routes_from(web, question.season, species)
   Map.of(web.species.keys(), target => (target, sort_routes(found, shift, target)))
 }
 

@@ -3,7 +3,7 @@ import ./food_web { FoodWeb, Id }
 import ./seasons { Season }
 
 // How many links a route may have. Past three, nearly everything touches everything else.
-pub type Reach = Int where 1 <= it <= 3
+const most_links = 3
 
 // A change crosses a link in either direction: up to the eater, or down to its food.
 pub type Way = to_eater | to_food
@@ -87,18 +87,17 @@ fn lengthen(start: Id, routes: [Route], steps: [Step]) -> List<Route> {
   found
 }
 
-// Returns all the routes from `start` that are within reach, and nothing else. The shortest are
-// first.
-pub fn routes_from(web: FoodWeb, season: Season, start: Id, reach: Reach) -> List<Route> {
+// Returns all the short routes from `start`, and nothing else. The shortest are first.
+pub fn routes_from(web: FoodWeb, season: Season, start: Id) -> List<Route> {
   claim every route: Route {
-    result.has(route) == (1 <= route.size <= reach and is_route(web, season, start, route))
+    result.has(route) == (1 <= route.size <= 3 and is_route(web, season, start, route))
   }
 
   claim result.all_distinct(it => it)
 
   steps = steps_in(web, season).keys()
   var found = List<Route>(), longest: List<Route> = [[]]
-  for length in 0..reach {
+  for length in 0..most_links {
     invariant every route: Route {
       longest.has(route) == (route.size == length and is_route(web, season, start, route))
     }

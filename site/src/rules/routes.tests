@@ -7,7 +7,7 @@ fn written(routes: [Route]) -> List<Text> {
   })
 }
 
-test "routes go up to eaters and down to food, shortest first, as far as the reach" {
+test "routes go up to eaters and down to food, shortest first, as far as three links" {
   web = web_of([
     ("seal", "cod", :winter),
     ("bear", "seal", :winter),
@@ -16,23 +16,22 @@ test "routes go up to eaters and down to food, shortest first, as far as the rea
     ("walrus", "clam", :winter),
   ])
 
-  expect written(routes_from(web, :winter, "cod", 1)) == [">seal", "<copepod"]
-  expect written(routes_from(web, :winter, "cod", 3))
+  expect written(routes_from(web, :winter, "cod"))
     == [">seal", "<copepod", ">seal>bear", ">seal>bear<walrus"]
 }
 
 test "a route stops at a link that's out of season" {
   web = web_of([("seal", "cod", :winter), ("bear", "seal", :spring)])
-  expect written(routes_from(web, :winter, "cod", 3)) == [">seal"]
-  expect routes_from(web, :spring, "cod", 3).is_empty()
+  expect written(routes_from(web, :winter, "cod")) == [">seal"]
+  expect routes_from(web, :spring, "cod").is_empty()
 }
 
 test "a link that two people have told of is still one route" {
   web = web_of([("seal", "cod", :winter), ("seal", "cod", :winter)])
-  expect written(routes_from(web, :winter, "cod", 3)) == [">seal"]
+  expect written(routes_from(web, :winter, "cod")) == [">seal"]
 }
 
 test "two that eat each other have a route each way, and neither comes back" {
   web = web_of([("char", "cod", :summer), ("cod", "char", :summer)])
-  expect written(routes_from(web, :summer, "cod", 3)) == [">char", "<char"]
+  expect written(routes_from(web, :summer, "cod")) == [">char", "<char"]
 }

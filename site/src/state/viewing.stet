@@ -3,7 +3,6 @@ import locale
 import ../rules/answers { Answer, Change, Question, Shift, answer }
 import ../rules/feeding
 import ../rules/food_web { Id }
-import ../rules/routes { Reach }
 import ../rules/seasons { Season }
 import ../rules/trail { Trail }
 import ./classroom
@@ -16,7 +15,6 @@ pub table Screen | label: Str {
 
 pub var screen = Screen.explore
 pub var season = season_today()
-pub var reach: Reach = 3
 var walked = Trail.empty()
 var is_centered = false
 
@@ -31,7 +29,7 @@ pub live pairs = feeding.in_season(classroom.web, @season)
 pub live shift = @trail.change()?.shift else @next_shift
 
 pub live question =
-  @trail.change().map(change => Question { change, season: @season, reach: @reach })
+  @trail.change().map(change => Question { change, season: @season })
 
 pub live answers = @question.map(it => answer(classroom.web, it)) else Map<Id, Answer>()
 
@@ -41,8 +39,6 @@ fn season_today() -> Season {
 }
 
 pub fn choose_season(chosen: Season) { @season = chosen }
-
-pub fn choose_reach(chosen: Reach) { @reach = chosen }
 
 pub fn show(chosen: Screen) { @screen = chosen }
 

@@ -13,8 +13,6 @@ h2, h3, p { margin: 0 }
   select[aria-label="Fewer or more"] { flex: none; width: auto }
 }
 
-.reach { display: flex; flex-wrap: wrap; align-items: center; justify-content: space-between; gap: 4px }
-
 .verdict {
   --mark-size: 2.6rem;
   display: flex;

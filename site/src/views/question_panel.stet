@@ -1,7 +1,6 @@
 // The question, written as a sentence with blanks to fill, and its answer.
 import ../rules/answers { Change, Shift, Verdict }
 import ../rules/food_web { Id }
-import ../rules/routes { Reach }
 import ../rules/wording
 import ../state/classroom
 import ../state/viewing
@@ -55,20 +54,6 @@ view QuestionForm() {
         <SpeciesOptions nobody="everyone" except={@start}/>
       </select>
       <span>"{viewing.season.during}?"</span>
-    </div>
-  </div>
-  <div class="reach">
-    <small id="reach">"Follow routes of up to"</small>
-    <div class="segmented" role="group" aria-labelledby="reach">
-      for reach in [Reach(1), 2, 3] {
-        <button
-          class="small"
-          aria-pressed={reach == viewing.reach}
-          on.click={viewing.choose_reach(reach)}
-        >
-          {reach.with_noun("link", "links")}
-        </button>
-      }
     </div>
   </div>
 }

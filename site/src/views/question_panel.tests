@@ -15,8 +15,8 @@ test "fewer cod is a likely fall for seals in winter, and uncertain in summer" {
   expect verdict(tab) == ["Likely to fall", "The only short route leads to fewer Ringed seals."]
   tab.click("Summer")
   expect verdict(tab) == ["Uncertain", "2 routes lead to more Ringed seals, but 1 to fewer."]
-  tab.click("1 link")
-  expect verdict(tab)[0] == "Likely to fall"
+  expect not tab.has_text(css(".what-if"), "link")
+  tab.click("Winter")
   tab.type("Fewer or more", "more")
   expect verdict(tab) == ["Likely to rise", "The only short route leads to more Ringed seals."]
 }

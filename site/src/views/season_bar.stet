@@ -34,6 +34,6 @@ view SeasonButton(season: Season) {
 
 fn verdict_in(season: Season) -> Verdict? {
   target = try viewing.trail.target()
-  question = Question { change: try viewing.trail.change(), season, reach: viewing.reach }
+  question = Question { change: try viewing.trail.change(), season }
   answers.answer(classroom.web, question).get(target)?.verdict()
 }

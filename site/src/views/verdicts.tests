@@ -49,20 +49,16 @@ test "each stop on a trail has its own answer, and the start has none" {
     == [none, some(:uncertain), some(:rise), some(:no_route), some(:fall)]
 }
 
-test "the marks on the seasons follow the length of route that the class chose" {
+test "the marks on the seasons compare routes of up to three links" {
   tab = open_in("Winter")
   ask(tab, "Arctic cod", "Ringed seals")
   (fall, doubt) = (some(Verdict.fall), some(Verdict.uncertain))
-  expect season_marks(tab) == [fall, doubt, doubt, doubt, doubt, fall]
 
   // The doubt in spring is three links long, by belugas and bears. In summer it's two, by
   // amphipods.
-  tab.click("2 links")
-  expect season_marks(tab) == [fall, fall, fall, doubt, doubt, fall]
-  tab.click("1 link")
-  expect season_marks(tab) == [fall, fall, fall, fall, fall, fall]
+  expect season_marks(tab) == [fall, doubt, doubt, doubt, doubt, fall]
   tab.type("Fewer or more", "more")
-  expect season_marks(tab).all(mark => mark == :rise)
+  expect season_marks(tab) == [some(:rise), doubt, doubt, doubt, doubt, some(:rise)]
   tab.type("Who is affected", "everyone")
   expect season_marks(tab).all(mark => mark is none)
 }
