@@ -102,6 +102,15 @@ fn expect_answer(tab: BrowserTab, season: Season, walks: [Walk], target: Animal)
   expect_route(tab, "fall", walks.filter(walk => walk.end() == (target, :fewer)))
 }
 
+// The card on Explore has the routes that What if? is showing, if they disagree.
+fn expect_card(tab: BrowserTab, expected: Verdict) {
+  shown =
+    ["fall", "rise"].map(tone => tab.texts(css(".route[data-tone={tone}] .stop b")).join(", "))
+  tab.click("Explore")
+  expect tab.texts(css(".species .route-line")) == if expected == :uncertain { shown } else { [] }
+  tab.click("See why")
+}
+
 fn expect_arrows(tab: BrowserTab, links: [Told]) {
   expect tab.count(css(".arrow")) == links.size
   expect links.all(link => tab.count(css(arrow(link))) == 1)
@@ -128,6 +137,8 @@ test "the arrows, marks and routes are those of the chosen season and shift" {
         expect_answer(tab, season, walks, target)
         met.add(verdict_of(walks, target))
       }
+
+      expect_card(tab, verdict_of(walks, :e))
     }
   }
 

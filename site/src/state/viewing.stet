@@ -28,8 +28,7 @@ pub live center: Id? = if @screen == :explore and @is_centered { @trail.here() }
 pub live pairs = feeding.in_season(classroom.web, @season)
 pub live shift = @trail.change()?.shift else @next_shift
 
-pub live question =
-  @trail.change().map(change => Question { change, season: @season })
+pub live question = @trail.change().map(change => Question { change, season: @season })
 
 pub live answers = @question.map(it => answer(classroom.web, it)) else Map<Id, Answer>()
 

@@ -14,6 +14,14 @@ p, h3 { margin: 0 }
   background: var(--tone-wash);
 }
 
+.route-line {
+  padding: 4px 10px;
+  border-inline-start: 4px solid var(--tone);
+  border-radius: 8px;
+  background: var(--tone-wash);
+  font-size: 0.87rem;
+}
+
 h3 { color: var(--tone-text); font-size: 0.95rem }
 ol, li { margin: 0; padding: 0; list-style: none }
 

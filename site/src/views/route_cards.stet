@@ -38,6 +38,25 @@ pub view RouteCards() {
   </div>
 }
 
+// The same routes, each as one line of its stops.
+pub view RouteLines() {
+  for toward in Shift.all {
+    route = comparing.shown_toward(toward) else continue
+    <p class="route-line typed" data-tone={tone_of(toward)}>{line_of_stops(route)}</p>
+  }
+}
+
+fn line_of_stops(route: Route) -> Text {
+  ids = [route[0].from] + route.map(step => step.to)
+  List
+    .filled_by(ids.size, i => stop_label(ids[i], answers.push(viewing.shift, route[..i])))
+    .join(", ")
+}
+
+fn stop_label(id: Id, shift: Shift) -> Text {
+  "{wording.shift_label(shift)} {classroom.name_of(id)}"
+}
+
 view Explanation(route: Route, clash: Id?) {
   first = route.first() else return
 
@@ -56,7 +75,7 @@ view Explanation(route: Route, clash: Id?) {
 view Stop(id: Id, shift: Shift, is_clash: Bool) {
   <div class="stop" class.clash={is_clash}>
     <PortraitOf id={id}/>
-    <b class="typed">"{wording.shift_label(shift)} {classroom.name_of(id)}"</b>
+    <b class="typed">{stop_label(id, shift)}</b>
     <ShiftMark shift={shift}/>
   </div>
 }

@@ -1,5 +1,5 @@
 import test_tabs { BrowserTab, css }
-import ../steps { add_link, ask, open_in }
+import ../steps { add_link, ask, open_in, verdict }
 
 with test_tabs
 
@@ -58,6 +58,29 @@ test "another route can be chosen, and it goes when its season does" {
   tab.click("Winter")
   expect story(tab, "rise").is_empty() and is_lit(tab, "rise", [])
   expect is_lit(tab, "fall", [("cod", "seal")])
+}
+
+fn route_lines(tab: BrowserTab) -> List<Text> { tab.texts(css(".species .route-line")) }
+
+test "an uncertain answer on a card has the two routes that What if? shows" {
+  tab = open_in("Summer")
+  ask(tab, "Arctic cod", "Ringed seals")
+  tab.click("Explore")
+  tab.click("Ringed seals")
+  expect verdict(tab)[0] == "Uncertain"
+  expect route_lines(tab) == [
+    "Fewer Arctic cod, Fewer Ringed seals",
+    "Fewer Arctic cod, More Amphipods, More Ringed seals",
+  ]
+
+  tab.click("See why")
+  tab.click("Through Copepods, then Amphipods")
+  tab.click("Explore")
+  expect route_lines(tab)[1] == "Fewer Arctic cod, More Copepods, More Amphipods, More Ringed seals"
+
+  tab.click("Winter")
+  expect verdict(tab)[0] == "Likely to fall" and route_lines(tab).is_empty()
+  expect tab.is_visible("See why")
 }
 
 test "the answer is given for every season of the year" {

@@ -11,6 +11,7 @@ import ./link_form { ChangeLinkButton }
 import ./local_names { LocalNames }
 import ./portrait { NameOf, PortraitOf }
 import ./question_panel { VerdictCard }
+import ./route_cards { RouteLines }
 import ./verdicts { ShiftMark }
 
 pub view SpeciesCard(id: Id) {
@@ -46,6 +47,7 @@ view CarriedQuestion(id: Id) {
       <button class="small" on.click={viewing.show(:what_if)}>"See why"</button>
     </header>
     <VerdictCard target={id}/>
+    if viewing.answers.get(id)?.verdict() == :uncertain { <RouteLines/> }
   </section>
 }
 
