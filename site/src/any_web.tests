@@ -76,7 +76,8 @@ fn arrow(link: Told) -> Text {
   ".arrow[data-food={link.food.name}][data-eater={link.eater.name}]"
 }
 
-fn expect_route(tab: BrowserTab, tone: Str, walks: [Walk]) {
+// `uncertain` has everyone whose own answer is uncertain.
+fn expect_route(tab: BrowserTab, tone: Str, walks: [Walk], uncertain: [Animal]) {
   shown = tab.texts(css(".route[data-tone={tone}] .stop b"))
   lit = ".travel[data-tone={tone}]"
   expect shown.is_empty() == walks.is_empty()
@@ -88,6 +89,10 @@ fn expect_route(tab: BrowserTab, tone: Str, walks: [Walk]) {
   expect walks.any(walk => {
     walk.words() == shown and walk.crossed.all(link => tab.count(css("{arrow(link)} {lit}")) == 1)
   })
+
+  between = shown[1..shown.size - 1].filter_map(stop => Animal.from_name(stop.cut(' ').1 else ""))
+  expect tab.texts(css(".route[data-tone={tone}] .doubt"))
+    == between.filter(it => uncertain.has(it)).map(it => "{it.name} are themselves uncertain.")
 }
 
 fn expect_answer(tab: BrowserTab, season: Season, walks: [Walk], target: Animal) {
@@ -98,8 +103,9 @@ fn expect_answer(tab: BrowserTab, season: Season, walks: [Walk], target: Animal)
 
   expect (mark_in(tab, ".token[aria-label={target.name}]") else :no_route) == expected
   expect (tab.count(css(".disagreement")) == 1) == (expected == :uncertain)
-  expect_route(tab, "rise", walks.filter(walk => walk.end() == (target, :more)))
-  expect_route(tab, "fall", walks.filter(walk => walk.end() == (target, :fewer)))
+  uncertain = Animal.all.filter(it => verdict_of(walks, it) == :uncertain)
+  expect_route(tab, "rise", walks.filter(walk => walk.end() == (target, :more)), uncertain)
+  expect_route(tab, "fall", walks.filter(walk => walk.end() == (target, :fewer)), uncertain)
 }
 
 // The card on Explore has the routes that What if? is showing, if they disagree.

@@ -32,6 +32,8 @@ pub live question = @trail.change().map(change => Question { change, season: @se
 
 pub live answers = @question.map(it => answer(classroom.web, it)) else Map<Id, Answer>()
 
+pub fn is_uncertain(id: Id) -> Bool { @answers.get(id)?.verdict() == :uncertain }
+
 fn season_today() -> Season {
   today = locale.local_date(Clock.now()) else return :winter
   seasons.in_month(today.month)

@@ -51,6 +51,17 @@ ol, li { margin: 0; padding: 0; list-style: none }
 
 small { display: block; color: var(--muted-foreground); font-size: 0.75rem }
 
+/* It stands on the route's dotted line, in the uncertain answer's color. */
+.doubt {
+  margin-inline-start: 1.05rem;
+  padding: 4px 0 0 9px;
+  border-inline-start: 3px dotted var(--tone);
+  color: var(--tone-text);
+  font-size: 0.83rem;
+  font-weight: 600;
+  line-height: 1.3;
+}
+
 .alternatives { display: grid; grid-auto-rows: max-content; gap: 4px; max-height: 14rem; overflow-y: auto }
 
 .alternatives button {

@@ -67,6 +67,11 @@ view Explanation(route: Route, clash: Id?) {
       <li>
         <Reason step={step} shift={shift}/>
         <Stop id={step.to} shift={shift} is_clash={step.to == clash}/>
+        if index < route.size - 1 and viewing.is_uncertain(step.to) {
+          <small class="doubt typed" data-tone="uncertain">
+            "{classroom.name_of(step.to)} are themselves uncertain."
+          </small>
+        }
       </li>
     }
   </ol>

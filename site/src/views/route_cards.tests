@@ -60,6 +60,27 @@ test "another route can be chosen, and it goes when its season does" {
   expect is_lit(tab, "fall", [("cod", "seal")])
 }
 
+fn doubts(tab: BrowserTab) -> List<Text> { tab.texts(css(".route .doubt")) }
+
+test "a route says which stops between its ends are uncertain, and its answer stands" {
+  tab = open_in("Summer")
+  ask(tab, "Arctic cod", "Clams")
+  expect verdict(tab)[0] == "Likely to fall"
+  expect doubts(tab) == ["Copepods are themselves uncertain.", "Algae are themselves uncertain."]
+
+  // Algae are now the end of both routes, and Copepods are on both.
+  tab.type("Who is affected", "Algae")
+  expect verdict(tab)[0] == "Uncertain"
+  expect doubts(tab).count(it => it.starts_with("Copepods")) == 2
+  expect not doubts(tab).any(it => it.starts_with("Algae"))
+
+  tab.click("Winter")
+  for target in ["Ringed seals", "Polar bears"] {
+    tab.type("Who is affected", target)
+    expect verdict(tab)[0] == "Likely to fall" and doubts(tab).is_empty()
+  }
+}
+
 fn route_lines(tab: BrowserTab) -> List<Text> { tab.texts(css(".species .route-line")) }
 
 test "an uncertain answer on a card has the two routes that What if? shows" {

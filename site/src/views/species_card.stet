@@ -47,7 +47,7 @@ view CarriedQuestion(id: Id) {
       <button class="small" on.click={viewing.show(:what_if)}>"See why"</button>
     </header>
     <VerdictCard target={id}/>
-    if viewing.answers.get(id)?.verdict() == :uncertain { <RouteLines/> }
+    if viewing.is_uncertain(id) { <RouteLines/> }
   </section>
 }
 
