@@ -7,6 +7,7 @@ import widgets/tooltips
 import ./rules/food_web { FoodWeb }
 import ./state/classroom
 import ./state/editing
+import ./state/kept_web
 import ./state/viewing
 import ./views/file_menu { StorageWarnings }
 import ./views/link_form { LinkForm }
@@ -25,9 +26,14 @@ import ./views/welcome { Welcome }
 const config = site.Config { base: "./" }
 
 // Nothing that takes away many people's words at once happens without a yes.
-claim before classroom.replace_web(_) { dialog.confirm returned true }
+claim before classroom.replace_web(_, _) { dialog.confirm returned true }
 claim before classroom.remove_species(_) { dialog.confirm returned true }
 claim before FoodWeb.remove_species(_, _) { dialog.confirm returned true }
+
+// A web is only replaced without being kept after a yes to the question that says so.
+claim before classroom.replace_web(_, must_keep) {
+  must_keep or dialog.confirm(title: file_menu.no_room) returned true
+}
 
 // These are all the ways to change the web, so new code can't go around that yes by another.
 claim never uses Storage.set except [
@@ -43,8 +49,13 @@ claim never uses Storage.set except [
   classroom.redo,
 ]
 
-// Whatever is saved goes through Undo's history.
-claim never uses Storage.set except [classroom.change, classroom.undo, classroom.redo]
+// Whatever is saved goes through Undo's history, apart from the web that's kept.
+claim never uses Storage.set except [
+  classroom.change,
+  classroom.undo,
+  classroom.redo,
+  kept_web.keep,
+]
 
 view Page() {
   <div class="page">

@@ -79,3 +79,8 @@ pub fn open_file(tab: BrowserTab, bytes: [u8]) {
   tab.click("File")
   tab.type(css("input[type=file]"), "ours.json")
 }
+
+pub fn choose(tab: BrowserTab, item: Str) {
+  tab.click("File")
+  tab.click(item)
+}

@@ -42,6 +42,16 @@ pub FoodWeb is Json { is_saved = true }
 
 pub fn FoodWeb.empty() -> FoodWeb { FoodWeb { species: Map(), links: Map(), names: Map() } }
 
+// Unlike `==`, this minds the order, which says for one thing which name is the newest.
+pub fn FoodWeb.is_identical(self, other: FoodWeb) -> Bool {
+  claim result == identical(self, other)
+
+  proof maps_go_by_entries()
+  @species.entry_list() == other.species.entry_list()
+    and @links.entry_list() == other.links.entry_list()
+    and @names.entry_list() == other.names.entry_list()
+}
+
 pub fn Link.involves(self, id: Str) -> Bool { @eater == id or @food == id }
 
 pub fn LocalName.is_for(self, id: Str) -> Bool { @subject is :species(named) and named == id }

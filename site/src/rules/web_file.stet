@@ -11,6 +11,9 @@ pub fn to_text(web: FoodWeb) -> Text {
   // `==` ignores a Map's order, which is what makes a name the newest.
   claim from_text(result) is some(opened) and opened.names.entry_list() == web.names.entry_list()
   claim from_text(result) is some(opened)
+    and opened.links.entry_list() == web.links.entry_list()
+    and opened.species.entry_list() == web.species.entry_list()
+  claim from_text(result) is some(opened)
     and every subject: Subject { opened.newest_name(subject) == web.newest_name(subject) }
 
   json.encode(web)

@@ -4,6 +4,7 @@ import extra/undo
 import ../rules/food_web { FoodWeb, Id, Link, LocalName, Subject }
 import ../rules/species { Species, Spot }
 import ../rules/starter
+import ./kept_web
 
 const storage_key = "food-web"
 
@@ -65,7 +66,14 @@ pub fn put_name(id: Id, name: LocalName, seen: LocalName?) {
 
 pub fn remove_name(id: Id) { change(it => it.remove_name(id)) }
 
-pub fn replace_web(replacement: FoodWeb) { change(it => it = copy replacement) }
+// Keeps the web that it replaces. If there's no room to, and it `must_keep` that, it changes
+// nothing and returns false.
+pub fn replace_web(replacement: FoodWeb, must_keep: Bool) -> Bool {
+  @store.read_again()
+  if not kept_web.keep(@web) and must_keep { return false }
+  change(it => it = copy replacement)
+  true
+}
 
 // Saves a change, as one step for Undo.
 fn change<E>(make_change: pure fn(edit FoodWeb) fails E) fails E {
@@ -75,8 +83,7 @@ fn change<E>(make_change: pure fn(edit FoodWeb) fails E) fails E {
     was
   })
 
-  // `==` ignores the order of the names, which says which one is the newest.
-  if before != @web or before.names.keys() != @web.names.keys() { @history.record(before) }
+  if not before.is_identical(@web) { @history.record(before) }
 }
 
 // These two replace whatever is saved, so they first look for a save that this tab hasn't heard of.

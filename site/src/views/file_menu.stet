@@ -10,7 +10,10 @@ import ../rules/food_web { FoodWeb }
 import ../rules/starter
 import ../rules/web_file
 import ../state/classroom
+import ../state/kept_web
 import ../state/viewing
+
+pub const no_room = "This browser has no room to keep your web"
 
 pub view FileMenu() {
   <menus.Popover aria-label="File" popup_label="File" class="ghost">
@@ -44,6 +47,12 @@ pub view FileMenu() {
         <Icon name={icons.rotate_ccw}/>
         "Go back to the starter"
       </button>
+      if kept_web.exists {
+        <button class="ghost" on.click={bring_back()}>
+          <Icon name={icons.archive_restore}/>
+          "Bring back the web that was replaced"
+        </button>
+      }
       if classroom.has_unreadable_text {
         <button class="ghost" on.click={download_unreadable()}>
           <Icon name={icons.life_buoy}/>
@@ -111,13 +120,24 @@ action open(file: File) {
   offer(web, "the one in {Files.name(file)}")
 }
 
+fn bring_back() {
+  if kept_web.latest() is some(web) { offer(web, "the one that was replaced") }
+}
+
 action offer(web: FoodWeb, description: Text) {
   skip if running
 
   menus.close_popover()
   title = "Replace your web with {description}?"
-  detail = "Undo can bring yours back right afterward. To keep it for good, save a copy first."
+  detail = "Only the last web that was replaced is kept. To keep yours for good, save a copy first."
   if not await dialog.confirm(title, detail, accept: "Replace", is_destructive: true) { return }
-  classroom.replace_web(web)
+  if not classroom.replace_web(web, must_keep: true) {
+    warning =
+      "If you go on, File won't be able to bring it back. To keep it, cancel and save a copy first."
+    goes_on = await dialog.confirm(no_room, warning, accept: "Replace anyway", is_destructive: true)
+    if not goes_on { return }
+    _ = classroom.replace_web(web, must_keep: false)
+  }
+
   viewing.clear_trail()
 }

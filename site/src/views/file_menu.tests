@@ -1,12 +1,7 @@
 import test_tabs { BrowserTab, css, open_tab, role }
-import ../steps { add_link, add_name, add_species, open_file, open_in, tokens }
+import ../steps { add_link, add_name, add_species, choose, open_file, open_in, tokens }
 
 with test_tabs
-
-fn choose(tab: BrowserTab, item: Str) {
-  tab.click("File")
-  tab.click(item)
-}
 
 test "a copy opens on another computer, with its names as they were typed" {
   tab = open_in("Winter")
@@ -89,6 +84,7 @@ fn work_on(tab: BrowserTab, work: Work) {
     :new_web => {
       choose(tab, "Start an empty web")
       tab.click("Replace")
+      if tab.is_visible("Replace anyway") { tab.click("Replace anyway") }
     }
     :undo => tab.click("Undo")
   }

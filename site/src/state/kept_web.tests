@@ -1,0 +1,151 @@
+import test_tabs { BrowserTab, css }
+import ../rules/food_web { Link, LocalName }
+import ../steps { add_name, add_species, choose, open_file, open_in, tokens }
+
+with test_tabs
+
+const bring_back = "Bring back the web that was replaced"
+const no_room = "This browser has no room to keep your web"
+
+fn replace_by(tab: BrowserTab, item: Str) {
+  choose(tab, item)
+  tab.click("Replace")
+}
+
+fn is_offered(tab: BrowserTab) -> Bool {
+  tab.click("File")
+  offered = tab.is_visible(bring_back)
+  tab.press("escape")
+  offered
+}
+
+// The living things that the class has added to the starter.
+fn added(tab: BrowserTab) -> List<Text> {
+  if tab.is_visible("Whole web") { tab.click("Whole web") }
+  tokens(tab)[starter.web().species.size..].list()
+}
+
+// Keeps a web that has Ravens, and goes on with one that has Hares.
+fn open_with_ravens_kept() -> BrowserTab {
+  tab = open_in("Winter")
+  add_species(tab, "Ravens")
+  replace_by(tab, "Go back to the starter")
+  add_species(tab, "Hares")
+  tab
+}
+
+test "a web comes back after the starter, an empty web and a reload, as one step for Undo" {
+  tab = open_in("Winter")
+  expect not is_offered(tab)
+  tab.click("Ringed seals")
+  add_name(tab, " natsiQ ", "Anaana")
+  replace_by(tab, "Go back to the starter")
+  replace_by(tab, "Start an empty web")
+  tab.reload()
+  expect is_offered(tab)
+  replace_by(tab, bring_back)
+  expect tab.count(css(".token[aria-label='Ringed seals'] small"), showing: " natsiQ ") == 1
+  tab.click("Ringed seals")
+  expect tab.texts(css(".names :is(.name, .source)"))
+    == ["ᓇᑦᑎᖅ nattiq", "Starter word list, to check with a speaker", "natsiQ", "Anaana"]
+  tab.click("Undo")
+  expect tokens(tab).is_empty() and tab.is_disabled("Undo")
+}
+
+test "an empty web and the untouched starter aren't kept, but a little work on either is" {
+  (is_empty, is_touched) = (each(true, false), each(true, false))
+  tab = open_in("Winter")
+  if is_empty { replace_by(tab, "Start an empty web") }
+  if is_touched {
+    if is_empty { add_name(tab, "ukiuq", "Ataata") } else { tab.press_in("Wolves", "down") }
+  }
+
+  replace_by(tab, "Go back to the starter")
+  expect is_offered(tab) == is_touched
+}
+
+test "bringing a web back asks first, and keeps the one that it replaces" {
+  tab = open_with_ravens_kept()
+  choose(tab, bring_back)
+  tab.click("Cancel")
+  expect added(tab) == ["Hares"]
+  for expected in ["Ravens", "Hares", "Ravens"] {
+    replace_by(tab, bring_back)
+    expect added(tab) == [expected]
+  }
+}
+
+test "a tab that was already open is offered the web that another replaced" {
+  (tab, other) = (open_in("Winter"), open_in("Winter"))
+  add_species(other, "Ravens")
+  choose(tab, "Start an empty web")
+  add_species(other, "Hares")
+  tab.click("Replace")
+  replace_by(other, bring_back)
+  expect added(other) == ["Ravens", "Hares"] and added(tab) == ["Ravens", "Hares"]
+}
+
+// The starter with more links and names, whose ids a JavaScript object would put in another order.
+fn saved_with(ids: [Str]) -> Text {
+  var web = starter.web()
+  for id in ids {
+    source: Text = " ᐊᑖᑕ  e\u{301} \"{id}\" "
+    web.put_name(id, LocalName { subject: :species("seal"), text: " naTsiq {id}", source })
+    web.put_link(id, Link {
+      eater: "wolf",
+      food: "fox",
+      seasons: [:summer, :winter],
+      source,
+      note: id,
+    })
+  }
+
+  web_file.to_text(web)
+}
+
+test "a web that a copy replaced comes back letter for letter, and in the same order" {
+  (ours, theirs) = (saved_with(["9", "10", "2"]), saved_with(["2", "9", "10"]))
+  tab = open_in("Winter")
+  tab.store(:unsent, "food-web", ours)
+  open_file(tab, theirs.bytes)
+  tab.click("Replace")
+  expect tab.stored(:unsent, "food-web") == theirs
+  tab.reload()
+  replace_by(tab, bring_back)
+  expect tab.stored(:unsent, "food-web") == ours
+}
+
+test "a tab that missed another's saves keeps, and brings back, the newest webs" {
+  tab = open_with_ravens_kept()
+  tab.store(:unsent, "food-web", saved_with(["in use"]), is_heard: false)
+  tab.store(:unsent, storage_key, saved_with(["kept"]), is_heard: false)
+  replace_by(tab, bring_back)
+  expect tab.stored(:unsent, "food-web") == saved_with(["kept"])
+  expect tab.stored(:unsent, storage_key) == saved_with(["in use"])
+}
+
+test "with no room to keep a web, the class is told first, and can go on or cancel" {
+  answer = each("Replace anyway", "Cancel")
+  tab = open_with_ravens_kept()
+  tab.set_storage_full(true)
+  replace_by(tab, "Go back to the starter")
+  expect tab.is_visible(no_room) and tokens(tab) == ["Hares"]
+  tab.click(answer)
+  expect added(tab) == if answer == "Cancel" { ["Hares"] } else { [] }
+
+  // The web that was kept before still is.
+  tab.set_storage_full(false)
+  replace_by(tab, bring_back)
+  expect added(tab) == ["Ravens"]
+}
+
+test "a web that there was no room for isn't offered, and the starter needs no room" {
+  tab = open_in("Winter")
+  tab.set_storage_full(true)
+  replace_by(tab, "Start an empty web")
+  expect tab.count(css("dialog")) == 0 and tokens(tab).is_empty()
+  add_species(tab, "Ravens")
+  replace_by(tab, "Go back to the starter")
+  tab.click("Replace anyway")
+  expect not is_offered(tab)
+}
