@@ -26,7 +26,12 @@ fn same_text(text: Text) -> Text { text }
 
 fn found_text(text: Str) -> Text? { text }
 
-var history = undo.History<FoodWeb>.new(200)
+// Bringing back the kept web trades it for the one in use. Counting the trades shows when Undo or
+// Redo goes across one.
+data Version { web: FoodWeb, trades: Int }
+
+var trades = 0
+var history = undo.History<Version>.new(200)
 
 pub live web = @store.value
 pub live can_undo = @history.can_undo()
@@ -70,8 +75,10 @@ pub fn remove_name(id: Id) { change(it => it.remove_name(id)) }
 // nothing and returns false.
 pub fn replace_web(replacement: FoodWeb, must_keep: Bool) -> Bool {
   @store.read_again()
+  is_trade = kept_web.holds(replacement)
   if not kept_web.keep(@web) and must_keep { return false }
   change(it => it = copy replacement)
+  if is_trade { @trades += 1 }
   true
 }
 
@@ -83,21 +90,28 @@ fn change<E>(make_change: pure fn(edit FoodWeb) fails E) fails E {
     was
   })
 
-  if not before.is_identical(@web) { @history.record(before) }
+  if not before.is_identical(@web) { @history.record(Version { web: before, trades: @trades }) }
 }
 
 // These two replace whatever is saved, so they first look for a save that this tab hasn't heard of.
 pub fn undo() {
   @store.read_again()
-  var restored = copy @web
+  var restored = Version { web: @web, trades: @trades }
   if @history.undo(edit restored) { put_back(restored) }
 }
 
 pub fn redo() {
   @store.read_again()
-  var restored = copy @web
+  var restored = Version { web: @web, trades: @trades }
   if @history.redo(edit restored) { put_back(restored) }
 }
 
-// Unlike `set`, a slot's `change` won't write over a save that it has been unable to take in.
-fn put_back(restored: FoodWeb) { @store.change(saved => saved = copy restored) }
+fn put_back(restored: Version) {
+  // A trade is undone on both sides, or the web that was brought back would be kept nowhere. With
+  // no room for it, it can still be had by Redo.
+  if restored.trades != @trades and kept_web.holds(restored.web) { _ = kept_web.keep(@web) }
+  @trades = restored.trades
+
+  // Unlike `set`, a slot's `change` won't write over a save that it has been unable to take in.
+  @store.change(saved => saved = copy restored.web)
+}

@@ -18,6 +18,8 @@ pub fn latest() -> FoodWeb? {
   @store.found
 }
 
+pub fn holds(web: FoodWeb) -> Bool { latest() is some(kept) and kept.is_identical(web) }
+
 // Returns false if there's no room. Then, or if `web` has none of the class's work, the one that
 // was kept before stays.
 pub fn keep(web: FoodWeb) -> Bool {

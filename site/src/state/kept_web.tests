@@ -75,6 +75,32 @@ test "bringing a web back asks first, and keeps the one that it replaces" {
   }
 }
 
+test "Undo and Redo of bringing a web back leave the other one kept" {
+  (presses, in_use, kept) =
+    each((1, "Hares", "Ravens"), (2, "Ravens", "Hares"), (3, "Hares", "Ravens"))
+  tab = open_with_ravens_kept()
+  replace_by(tab, bring_back)
+  for button in ["Undo", "Redo", "Undo"][..presses] { tab.click(button) }
+  tab.reload()
+  expect added(tab) == [in_use]
+  replace_by(tab, bring_back)
+  expect added(tab) == [kept]
+}
+
+test "no other Undo takes the kept web away" {
+  tab = open_with_ravens_kept()
+  tab.click("Undo")
+  open_file(tab, saved_with(["theirs"]).bytes)
+  tab.click("Replace")
+  tab.click("Undo")
+  replace_by(tab, bring_back)
+  add_species(tab, "Eiders")
+  tab.click("Undo")
+  tab.reload()
+  replace_by(tab, bring_back)
+  expect added(tab) == ["Ravens"]
+}
+
 test "a tab that was already open is offered the web that another replaced" {
   (tab, other) = (open_in("Winter"), open_in("Winter"))
   add_species(other, "Ravens")
