@@ -184,3 +184,32 @@ test "each form warns before it replaces another tab's correction, and keeps wha
   tab.click("Undo")
   expect tab.stored(:unsent, "food-web") == theirs
 }
+
+test "any number of arrow presses on one living thing are one step, so Undo reaches what's before" {
+  set_time_limit(120s)
+  tab = open_in("Winter")
+  tab.click("Wolves")
+  steps.remove_species(tab, "Wolves")
+  without_wolves = stored_web(tab)
+  tab.focus("Belugas")
+  for _ in 0..105 {
+    for key in ["up", "down"] { tab.press(key) }
+  }
+
+  tab.press("up")
+  expect stored_web(tab).species["beluga"].spot == Spot { x: 810, y: 395 }
+  tab.click("Undo")
+  expect stored_web(tab).species["beluga"].spot == Spot { x: 810, y: 415 }
+  expect stored_web(tab) == without_wolves
+  tab.click("Undo")
+  expect stored_web(tab) == starter.web() and steps.has_arrow(tab, "caribou", "wolf")
+}
+
+test "arrow presses on two living things are two steps" {
+  tab = open_in("Winter")
+  for name in ["Belugas", "Belugas", "Murres", "Murres"] { tab.press_in(name, "down") }
+  tab.click("Undo")
+  expect ["beluga", "murre"].map(id => stored_web(tab).species[id].spot.y) == [455, 90]
+  tab.click("Undo")
+  expect stored_web(tab) == starter.web() and tab.is_disabled("Undo")
+}
