@@ -213,3 +213,51 @@ test "arrow presses on two living things are two steps" {
   tab.click("Undo")
   expect stored_web(tab) == starter.web() and tab.is_disabled("Undo")
 }
+
+// A plain model of Undo. `stops` has each web that it should stop at, and `at` is the one in use.
+data Stops { stops: List<FoodWeb>, at: Int = 0, pressed_on: Text? = none }
+
+// Takes in the web after something was done, which may have been a press on a living thing.
+fn Stops.note(edit self, now: FoodWeb, pressed_on: Text?) {
+  if now == @stops[@at] { return }
+  if pressed_on is none or pressed_on != @pressed_on { @at += 1 }
+  (@stops, @pressed_on) = (@stops[..@at].list() + [now], pressed_on)
+}
+
+fn Stops.go(edit self, tab: BrowserTab, button: Str, to: Int) {
+  expect tab.is_enabled(button) == (0 <= to < @stops.size)
+  if tab.is_disabled(button) { return }
+  tab.click(button)
+  (@at, @pressed_on) = (to, none)
+  expect stored_web(tab) == @stops[to]
+}
+
+// Murres stand near the top, so most presses of "up" on them change nothing.
+const presses = [("Belugas", "down"), ("Murres", "up"), ("Murres", "left")]
+
+test "Undo and Redo stop after each run of arrow presses or other change, and nowhere else" {
+  set_time_limit(120s)
+  var rng = random.new(u64(each(0..6))), model = Stops { stops: [starter.web()] }
+  tab = open_in("Winter")
+  for turn in 0..50 {
+    match rng.below(12) {
+      0 | 1 => model.go(tab, "Undo", model.at - 1)
+      2 => model.go(tab, "Redo", model.at + 1)
+      3 => {
+        add_name(tab, "name {turn}", "Ataata")
+        model.note(stored_web(tab), none)
+      }
+      4 => {
+        add_elsewhere(tab, "name {turn}", true)
+        model = Stops { stops: [stored_web(tab)] }
+      }
+      else => {
+        (name, key) = presses[rng.below(presses.size)]
+        tab.press_in(name, key)
+        model.note(stored_web(tab), name)
+      }
+    }
+
+    expect tab.is_enabled("Undo") == (model.at > 0)
+  }
+}
