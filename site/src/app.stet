@@ -39,6 +39,7 @@ claim before classroom.replace_web(_, must_keep) {
 claim never uses Storage.set except [
   classroom.put_species,
   classroom.move_species,
+  classroom.nudge_species,
   classroom.remove_species,
   classroom.put_link,
   classroom.remove_link,

@@ -15,7 +15,7 @@ live store = storage.slot(
   starter.web(),
   area: :unsent,
   shows_notice: false,
-  on.outside_change: @history.clear(),
+  on.outside_change: forget_history(),
 )
 
 // The store moves text that it couldn't read to this key, when it first saves over it.
@@ -32,6 +32,15 @@ data Version { web: FoodWeb, trades: Int }
 
 var trades = 0
 var history = undo.History<Version>.new(200)
+
+// The living thing that the last step moved by the arrow keys, while more presses can join that
+// step.
+var nudged: Id? = none
+
+fn forget_history() {
+  @history.clear()
+  @nudged = none
+}
 
 pub live web = @store.value
 pub live can_undo = @history.can_undo()
@@ -59,6 +68,8 @@ pub fn put_species(id: Id, species: Species, seen: Species?) {
 
 pub fn move_species(id: Id, spot: Spot) { change(it => it.move_species(id, spot)) }
 
+pub fn nudge_species(id: Id, spot: Spot) { change(it => it.move_species(id, spot), nudging: id) }
+
 pub fn remove_species(id: Id) { change(it => it.remove_species(id)) }
 
 pub fn put_link(id: Id, link: Link, seen: Link?) { change(it => it.put_link(id, link, seen)) }
@@ -82,15 +93,20 @@ pub fn replace_web(replacement: FoodWeb, must_keep: Bool) -> Bool {
   true
 }
 
-// Saves a change, as one step for Undo.
-fn change<E>(make_change: pure fn(edit FoodWeb) fails E) fails E {
+// Saves a change, as one step for Undo. Nudges of one living thing in a row share a step.
+fn change<E>(make_change: pure fn(edit FoodWeb) fails E, nudging: Id? = none) fails E {
   before = @store.change(saved => {
     was = copy saved
     make_change(edit saved)
     was
   })
 
-  if not before.is_identical(@web) { @history.record(Version { web: before, trades: @trades }) }
+  if before.is_identical(@web) { return }
+  if nudging is none or nudging != @nudged {
+    @history.record(Version { web: before, trades: @trades })
+  }
+
+  @nudged = nudging
 }
 
 // These two replace whatever is saved, so they first look for a save that this tab hasn't heard of.
@@ -110,7 +126,7 @@ fn put_back(restored: Version) {
   // A trade is undone on both sides, or the web that was brought back would be kept nowhere. With
   // no room for it, it can still be had by Redo.
   if restored.trades != @trades and kept_web.holds(restored.web) { _ = kept_web.keep(@web) }
-  @trades = restored.trades
+  (@trades, @nudged) = (restored.trades, none)
 
   // Unlike `set`, a slot's `change` won't write over a save that it has been unable to take in.
   @store.change(saved => saved = copy restored.web)

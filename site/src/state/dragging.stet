@@ -65,5 +65,5 @@ pub fn move_by_key(id: Id, event: KeyEvent) {
   species = classroom.web.species.get(id) else return
   event.prevent_default()
   event.stop_propagation()
-  classroom.move_species(id, spots.shifted(species.spot, dx, dy))
+  classroom.nudge_species(id, spots.shifted(species.spot, dx, dy))
 }

@@ -29,6 +29,21 @@ test "a dragged animal stays where it's put, isn't centered, and is one step for
   expect tokens(tab) == ["Wolves", "Caribou"]
 }
 
+test "a drag is a step of its own between arrow presses" {
+  set_time_limit(120s)
+  tab = open_in("Winter")
+  tab.press_in("Wolves", "down")
+  pressed = place(tab)
+  start_dragging(tab, 400.0, 60.0)
+  tab.pointer_up()
+  dragged = place(tab)
+  tab.press_in("Wolves", "down")
+  for expected in [dragged, pressed] {
+    tab.click("Undo")
+    expect place(tab) == expected
+  }
+}
+
 test "Escape or an interrupted touch puts it back" {
   tab = open_in("Winter")
   before = place(tab)
