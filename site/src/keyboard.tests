@@ -1,6 +1,6 @@
 // What a mouse can find out by pointing, a keyboard can by moving the focus.
-import test_tabs { BrowserTab, css, role, wait }
-import ./steps { ask, open_in }
+import test_tabs { BoundingBox, BrowserTab, css, role, wait }
+import ./steps { ask, open_in, tokens }
 
 with test_tabs
 
@@ -44,5 +44,40 @@ test "no screen or form keeps words in a title" {
     tab.click(button)
     expect (button, tab.count(css(titled))) == (button, 0)
     tab.click("Cancel")
+  }
+}
+
+fn zoom_all_the_way_in(tab: BrowserTab) {
+  for _ in 0..2 { tab.click("Zoom in") }
+  wait(1s)
+}
+
+// How many times wider than its window the picture is drawn.
+fn zoom(tab: BrowserTab) -> F64 {
+  (tab.bounding_box(css(".stage")).width / tab.bounding_box(css(".window")).width).round()
+}
+
+fn is_inside(inner: BoundingBox, outer: BoundingBox) -> Bool {
+  outer.x <= inner.x
+    and inner.x + inner.width <= outer.x + outer.width
+    and outer.y <= inner.y
+    and inner.y + inner.height <= outer.y + outer.height
+}
+
+fn is_focus_in_view(tab: BrowserTab) -> Bool {
+  wait(1s)
+  is_inside(tab.bounding_box(css(".token:focus")), tab.bounding_box(css(".window")))
+}
+
+test "zoomed in, each living thing comes into view as Tab reaches it, and the zoom stays" {
+  set_time_limit(120s)
+  tab = open_in("Winter")
+  tab.set_frame_rate(10)
+  zoom_all_the_way_in(tab)
+  tab.focus(css(".window [tabindex='0']"))
+  for name in tokens(tab) {
+    tab.press("tab")
+    expect tab.is_focused(name)
+    expect (name, is_focus_in_view(tab), zoom(tab)) == (name, true, 4.0)
   }
 }
