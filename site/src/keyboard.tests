@@ -1,4 +1,5 @@
 // What a mouse can find out by pointing, a keyboard can by moving the focus.
+import random
 import test_tabs { BoundingBox, BrowserTab, css, role, wait }
 import ./steps { ask, open_in, tokens }
 
@@ -79,5 +80,27 @@ test "zoomed in, each living thing comes into view as Tab reaches it, and the zo
     tab.press("tab")
     expect tab.is_focused(name)
     expect (name, is_focus_in_view(tab), zoom(tab)) == (name, true, 4.0)
+  }
+}
+
+const keys = ["tab", "tab", "shift+tab", "left", "right", "up", "down", "+", "-"]
+
+test "no keys leave the living thing that has the focus out of sight, on a laptop or a phone" {
+  set_time_limit(120s)
+  (width, height, is_centered) = each((1280, 800, false), (1280, 800, true), (360, 640, false))
+  screen = BoundingBox { x: 0.0, y: 0.0, width: F64(width), height: F64(height) }
+  var rng = random.new(u64(width))
+  tab = open_in("Summer")
+  tab.set_frame_rate(10)
+  tab.resize(width, height)
+  if is_centered { tab.click("Arctic cod") }
+  zoom_all_the_way_in(tab)
+  for _ in 0..25 {
+    if tab.count(css(".token:focus")) == 0 { tab.press_in(css(".window [tabindex='0']"), "tab") }
+    key = keys[rng.below(keys.size)]
+    for _ in 0..=rng.below(8) { tab.press(key) }
+    if tab.count(css(".token:focus")) == 0 { continue }
+    expect (key, is_focus_in_view(tab)) == (key, true)
+    expect (key, tab.bounding_box(css(".token:focus")).overlaps(screen)) == (key, true)
   }
 }
