@@ -72,14 +72,21 @@ fn is_focus_in_view(tab: BrowserTab) -> Bool {
 
 test "zoomed in, each living thing comes into view as Tab reaches it, and the zoom stays" {
   set_time_limit(120s)
+  (width, height) = each((1280, 800), (900, 500))
   tab = open_in("Winter")
   tab.set_frame_rate(10)
+  tab.resize(width, height)
   zoom_all_the_way_in(tab)
   tab.focus(css(".window [tabindex='0']"))
   for name in tokens(tab) {
     tab.press("tab")
     expect tab.is_focused(name)
     expect (name, is_focus_in_view(tab), zoom(tab)) == (name, true, 4.0)
+
+    // The smaller screen is shorter than the picture's window, so the page has to scroll too.
+    box = tab.bounding_box(name)
+    expect (name, box.y.round() >= 0.0 and (box.y + box.height).round() <= F64(height))
+      == (name, true)
   }
 }
 
@@ -103,4 +110,18 @@ test "no keys leave the living thing that has the focus out of sight, on a lapto
     expect (key, is_focus_in_view(tab)) == (key, true)
     expect (key, tab.bounding_box(css(".token:focus")).overlaps(screen)) == (key, true)
   }
+}
+
+test "zoomed in, the picture stays still for a press on a living thing at the window's edge" {
+  set_time_limit(120s)
+  tab = open_in("Winter")
+  tab.click("What if?")
+  zoom_all_the_way_in(tab)
+  (stage, cod) = (tab.bounding_box(css(".stage")), tab.bounding_box("Arctic cod"))
+  expect not is_inside(cod, tab.bounding_box(css(".window")))
+  tab.point_at("Arctic cod", 20.0, cod.height / 2.0)
+  tab.pointer_down()
+  wait(1s)
+  tab.pointer_up()
+  expect tab.bounding_box(css(".stage")) == stage and tab.value("What changes") == "cod"
 }

@@ -18,6 +18,7 @@ pub table Frame | width: F64 | height: F64 | token_scale: F64 {
 
 // A token is a round picture with a label under it. These sizes match species_token.css.
 const picture_radius = 35.0
+const focus_ring = 10.0
 const line_height = 18.0
 const letter_width = 8.6
 const widest_label = 190.0
@@ -47,6 +48,17 @@ pub fn Token.covers(self, point: Point, margin: F64) -> Bool {
   (across * across + down * down).sqrt() < picture_radius + margin
     or (across < @label_width / 2.0 + margin
       and picture_radius - margin < down < label_bottom + margin)
+}
+
+// The top left and bottom right corners of a box round the picture, its ring and its label.
+pub fn Token.corners(self) -> (Point, Point) {
+  above = (picture_radius + focus_ring) * @scale
+  across = max(above, @label_width / 2.0 * @scale)
+  below = (picture_radius + @label_lines * line_height) * @scale
+  (
+    Point { x: @center.x - across, y: @center.y - above },
+    Point { x: @center.x + across, y: @center.y + below },
+  )
 }
 
 pub fn Frame.has(self, point: Point) -> Bool {

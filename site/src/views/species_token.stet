@@ -9,7 +9,10 @@ import ../state/viewing
 import ./portrait { Portrait }
 import ./verdicts { VerdictMark }
 
-pub view SpeciesToken(id: Id, token: Token, frame: Frame) {
+const zoom_keys: List<Text> = ["+", "=", "-", "0"]
+
+// `on.reach` hears of the focus coming to it, and of each key that may move it or the picture.
+pub view SpeciesToken(id: Id, token: Token, frame: Frame, on.reach) {
   live verdict = viewing.answers.get(id)?.verdict() else :no_route
   live is_off_route = not comparing.lit_steps.is_empty()
     and comparing.lit_steps.all(((step, _)) => step.from != id and step.to != id)
@@ -17,6 +20,7 @@ pub view SpeciesToken(id: Id, token: Token, frame: Frame) {
   species = classroom.web.species.get(id) else return
 
   <button
+    id="token-{id}"
     class="plain token"
     class.resting={id != viewing.center and not viewing.pairs.keys().any(pair => pair.involves(id))}
     class.faint={@is_off_route}
@@ -32,7 +36,11 @@ pub view SpeciesToken(id: Id, token: Token, frame: Frame) {
     on.pointermove={dragging.follow(event)}
     on.pointerup={dragging.put_down(event)}
     on.pointercancel={dragging.cancel()}
-    on.keydown={dragging.move_by_key(id, event)}
+    on.focus={on.reach()}
+    on.keydown={
+      dragging.move_by_key(id, event)
+      if event.key.starts_with("Arrow") or zoom_keys.has(event.key) { on.reach() }
+    }
   >
     <Portrait picture={species.picture} habitat={species.habitat}/>
     <span class="label">

@@ -17,6 +17,9 @@
   &[data-frame="tall"] { aspect-ratio: 640 / 1060; --unit: calc(100cqw / 640) }
 }
 
+/* The picture jumps to the keyboard's focus, so that the page can then scroll to where that is. */
+.window :global(:has(.token:focus-visible)) { transition: none !important }
+
 svg { position: absolute; inset: 0; width: 100%; height: 100% }
 
 .back { position: absolute; bottom: 10px; left: 10px; background: var(--background) }

@@ -1,6 +1,7 @@
 // The picture of the web: the scenery, an arrow for each link in season, and a token for each
 // living thing.
 import icons { Icon }
+import page
 import extra/zoomable { Zoomable }
 import ../geometry/arrows
 import ../geometry/layout { Frame }
@@ -36,6 +37,19 @@ fn frame_for_window() -> Frame {
   if Window.matches_media("(max-width: 700px)") { :tall } else { :wide }
 }
 
+// Where the window's middle should be, to show from `start` to `end`. All are shares of the
+// picture.
+fn middle_showing(start: F64, end: F64, middle: F64, scale: F64) -> F64 {
+  half = 0.5 / scale
+  wanted = if middle - half <= start and end <= middle + half {
+    middle
+  } else {
+    (start + end) / 2.0
+  }
+
+  wanted.clamp(half, 1.0 - half)
+}
+
 task follow_window {
   loop {
     await Window.wait_for(["resize"])
@@ -53,6 +67,24 @@ pub view Stage() {
     @zoom = zoomable.Zoom.new()
   }
 
+  // A press gives a token the focus too, and the picture mustn't slide from under the pointer.
+  action follow_focus(id: Id) {
+    restart if running
+
+    await next_draw()
+    if page.rect(".token:focus-visible") is none { return }
+    token = @tokens.get(id) else return
+    (first, last) = token.corners()
+    @zoom = zoomable.Zoom.new(
+      @zoom.scale,
+      middle_showing(first.x / @frame.width, last.x / @frame.width, @zoom.x, @zoom.scale),
+      middle_showing(first.y / @frame.height, last.y / @frame.height, @zoom.y, @zoom.scale),
+    )
+
+    // The browser has scrolled the page toward where the token was before the picture slid.
+    Window.scroll_into_view("token-{id}")
+  }
+
   <div class="window">
     <Zoomable label="The food web" most={4.0} zoom={edit @zoom}>
       <div class="stage" class.centered={viewing.center is not none} data-frame={@frame.name}>
@@ -65,7 +97,9 @@ pub view Stage() {
         >
           for arrow in @drawn_arrows { <ArrowLine arrow={arrow}/> }
         </svg>
-        for id, token in @tokens { <SpeciesToken id={id} token={token} frame={@frame}/> }
+        for id, token in @tokens {
+          <SpeciesToken id={id} token={token} frame={@frame} on.reach={follow_focus(id)}/>
+        }
       </div>
     </Zoomable>
     if viewing.center is not none {
