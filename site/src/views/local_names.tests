@@ -1,5 +1,7 @@
 import test_tabs { css }
-import ../steps { add_name, open_in, problem }
+import ../rules/starter
+import ../rules/web_file
+import ../steps { add_name, choose, open_file, open_in, problem }
 
 with test_tabs
 
@@ -58,6 +60,35 @@ test "a name needs its text and its source" {
   tab.type("Who told us", "")
   tab.click("Save")
   expect problem(tab) == ["Say who told you this name."]
+}
+
+test "a zero-width space is refused as a name or a source, and is kept inside one" {
+  tab = open_in("Summer")
+  add_name(tab, "\u{200b}", "Anaana")
+  expect problem(tab) == ["Type the name."]
+  tab.type("Local name", "natsiq")
+  tab.type("Who told us", "\u{200b}")
+  tab.click("Save")
+  expect problem(tab) == ["Say who told you this name."]
+  tab.type("Local name", "nat\u{200b}siq")
+  tab.type("Who told us", "Anaana")
+  tab.click("Save")
+  tab.reload()
+  tab.click("Summer")
+  tab.click("Change the name nat\u{200b}siq")
+  expect tab.value("Local name") == "nat\u{200b}siq" and tab.value("Local name").char_count() == 7
+}
+
+test "a saved web whose name and source are only a zero-width space opens, with both unchanged" {
+  saved = web_file.to_text(starter.web())
+    .replace("ᐊᐅᔭᖅ aujaq", "\u{200b}")
+    .replace("Starter lesson", "\u{200b}")
+  tab = open_in("Summer")
+  open_file(tab, saved.bytes)
+  tab.click("Replace")
+  tab.reload()
+  choose(tab, "Save a copy")
+  expect tab.downloads()[0].text() == saved
 }
 
 test "an earlier source is offered, but never replaces what was typed" {
