@@ -5,6 +5,7 @@ import widgets/tabs
 import widgets/toasts
 import widgets/tooltips
 import ./rules/food_web { FoodWeb }
+import ./rules/species { can_be_seen }
 import ./state/classroom
 import ./state/editing
 import ./state/kept_web
@@ -34,6 +35,11 @@ claim before FoodWeb.remove_species(_, _) { dialog.confirm returned true }
 claim before classroom.replace_web(_, must_keep) {
   must_keep or dialog.confirm(title: file_menu.no_room) returned true
 }
+
+// No form saves a name or a source that looks blank.
+claim before classroom.put_species(_, typed, _) { can_be_seen(typed.name) }
+claim before classroom.put_link(_, link, _) { can_be_seen(link.source) }
+claim before classroom.put_name(_, name, _) { can_be_seen(name.text) and can_be_seen(name.source) }
 
 // These are all the ways to change the web, so new code can't go around that yes by another.
 claim never uses Storage.set except [

@@ -4,6 +4,11 @@ import unicode
 // Text that has something in it. It's only ever tested, and never trimmed or tidied.
 pub type Words = Text where not unicode.trim(it).is_empty(), "can't be blank"
 
+// Whether it has more than spaces and zero-width characters.
+pub fn can_be_seen(text: Str) -> Bool {
+  text.chars.list().any(c => not c.is_space() and not unicode.is_default_ignorable(c))
+}
+
 pub table Habitat | label: Str {
   sky             | "In the air"
   land            | "On the land"

@@ -1,5 +1,5 @@
 import test_tabs { BrowserTab, css }
-import ../steps { open_in }
+import ../steps { open_in, problem }
 
 with test_tabs
 
@@ -56,4 +56,34 @@ test "a form that hasn't been touched goes without a question" {
   tab = open_form(fields[each(0..fields.size)].0)
   if each(true, false) { tab.press("escape") } else { tab.reload() }
   expect tab.count(css("dialog")) == 0 and tab.browser_messages().is_empty()
+}
+
+// These are spaces, zero-width spaces and joiners, a byte order mark, a soft hyphen, a direction
+// mark and a variation selector.
+const unseen = " \u{a0}\u{3000}\u{200b}\u{200c}\u{200d}\u{2060}\u{feff}\u{ad}\u{200e}\u{fe0f}"
+
+test "each name and source is refused if none of it can be seen, and is otherwise kept whole" {
+  set_time_limit(120s)
+  (button, field, refusal) = each(
+    ("Change Wolves", "Name", "Give it a name."),
+    ("Change the name ᐊᒪᕈᖅ amaruq", "Local name", "Type the name."),
+    ("Change the name ᐊᒪᕈᖅ amaruq", "Who told us", "Say who told you this name."),
+    (
+      "Change Wolves eat Caribou, from Starter lesson",
+      "Who told us",
+      "Say who told you, or which lesson it's from.",
+    ),
+  )
+  tab = open_form(button)
+  for blank in unseen.chars.list().map(c => "{c}") + [unseen] {
+    tab.type(field, blank)
+    tab.click("Save")
+    expect (blank, problem(tab)) == (blank, [refusal])
+  }
+
+  // An accent takes no room of its own, but it can be seen.
+  typed = "{unseen}{each("ᖅ", "\u{301}")}{unseen}"
+  tab.type(field, typed)
+  tab.click("Save")
+  expect (tab.stored(:unsent, "food-web") else "").contains("\"{typed}\"")
 }
