@@ -9,6 +9,14 @@ pub fn can_be_seen(text: Str) -> Bool {
   text.chars.list().any(c => not c.is_space() and not unicode.is_default_ignorable(c))
 }
 
+// What a form takes as a name or a source. Words itself allows more, since a web that has been
+// saved with a name that can't be seen still has to open.
+pub fn typed_words(text: Str) -> Words? {
+  claim if result is some(words) { words == text and can_be_seen(words) }
+
+  if can_be_seen(text) { Words.of(text) } else { none }
+}
+
 pub table Habitat | label: Str {
   sky             | "In the air"
   land            | "On the land"

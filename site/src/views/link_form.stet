@@ -3,7 +3,7 @@ import widgets/toasts
 import ../rules/feeding { Feeding }
 import ../rules/food_web { Id, Link, UnknownSpecies }
 import ../rules/seasons { Season }
-import ../rules/species { Words }
+import ../rules/species { typed_words }
 import ../state/classroom
 import ../state/editing
 import ../state/viewing
@@ -27,7 +27,7 @@ pub view LinkForm(id: Id, pair: Feeding) {
 
     if @eater == @food { return refuse("A link joins two different living things.") }
     if @ticked.is_empty() { return refuse("Choose at least one season.") }
-    teller = Words.of(@source) else return refuse("Say who told you, or which lesson it's from.")
+    teller = typed_words(@source) else return refuse("Say who told you, or which lesson it's from.")
     link = Link { eater: @eater, food: @food, seasons: @ticked, source: teller, note: @note }
     classroom.put_link(id, link, @seen) catch e {
       if e is UnknownSpecies(_) {

@@ -1,7 +1,7 @@
 // The local names of a living thing or a season, and the form for one.
 import widgets/toasts
 import ../rules/food_web { Id, LocalName, Subject, UnknownSpecies }
-import ../rules/species { Words }
+import ../rules/species { typed_words }
 import ../state/classroom
 import ../state/editing
 import ./form_parts { AddButton, ChangeButton, ExactInput, FormDialog, SourceField }
@@ -39,8 +39,8 @@ pub view NameForm(id: Id, subject: Subject) {
   var problem: Text? = none
 
   fn save() {
-    typed = Words.of(@text) else return refuse("Type the name.")
-    teller = Words.of(@source) else return refuse("Say who told you this name.")
+    typed = typed_words(@text) else return refuse("Type the name.")
+    teller = typed_words(@source) else return refuse("Say who told you this name.")
     name = LocalName { subject, text: typed, source: teller }
     classroom.put_name(id, name, @seen) catch e {
       if e is UnknownSpecies(_) { return refuse("They have just been removed from the web.") }

@@ -3,7 +3,7 @@ import unicode
 import widgets/dialog
 import ../geometry/spots
 import ../rules/food_web { ChangedMeanwhile, Id }
-import ../rules/species { Habitat, Picture, Species, Words }
+import ../rules/species { Habitat, Picture, Species, typed_words }
 import ../state/classroom
 import ../state/editing
 import ../state/viewing
@@ -19,7 +19,7 @@ pub view SpeciesForm(id: Id) {
   var problem: Text? = none
 
   fn save() {
-    typed = Words.of(@name) else {
+    typed = typed_words(@name) else {
       @problem = "Give it a name."
       return
     }
