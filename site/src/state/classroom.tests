@@ -261,3 +261,41 @@ test "Undo and Redo stop after each run of arrow presses or other change, and no
     expect tab.is_enabled("Undo") == (model.at > 0)
   }
 }
+
+// Two names or links that are the same in every way are still two.
+test "adding or removing a name or a link leaves its twins, and all else, as they were" {
+  set_time_limit(120s)
+  (is_link, removed) = (each(true, false), each(1, 2, 3))
+  tab = open_in("Winter")
+  tab.click("Clams")
+  for _ in 0..3 {
+    before = stored_web(tab)
+    if is_link {
+      add_link(tab, "Clams", "Copepods", ["Winter"], "Anaana")
+    } else {
+      add_name(tab, "ammuumajuq", "Anaana")
+    }
+
+    expect is_one_more(stored_web(tab), before, is_link, 0)
+  }
+
+  before = stored_web(tab)
+  entries = if is_link { "[data-side=food] .now" } else { ".names" }
+  tab.click(css("{entries} .entry:nth-child({removed + 1}) button"))
+  tab.click("Remove")
+  expect is_one_more(before, stored_web(tab), is_link, 3 - removed)
+}
+
+// Whether `more` is just `fewer` and one link or name, which has `later` others after it.
+fn is_one_more(more: FoodWeb, fewer: FoodWeb, is_link: Bool, later: Int) -> Bool {
+  var links = more.links.entry_list(), names = more.names.entry_list()
+  if is_link {
+    _ = links.remove(links.size - 1 - later)
+  } else {
+    _ = names.remove(names.size - 1 - later)
+  }
+
+  links == fewer.links.entry_list()
+    and names == fewer.names.entry_list()
+    and more.species == fewer.species
+}

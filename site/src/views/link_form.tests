@@ -1,4 +1,4 @@
-import test_tabs { css }
+import test_tabs { BrowserTab, css }
 import ../steps { add_link, ask, has_arrow, open_in, problem, remove_species, verdict }
 
 with test_tabs
@@ -93,4 +93,53 @@ test "a form that was left open doesn't erase what another tab has added to its 
   tab.click(css("dialog label", text: "Summer"))
   tab.click("Save")
   expect other.texts(css(".now :is(.note, .source)")) == ["They follow the herd.", "Ataata"]
+}
+
+// Each row is whose link it is, its season and its note.
+fn add_wolves_eat_lemmings(tab: BrowserTab, rows: [(Str, Str, Str)]) {
+  for (source, season, note) in rows {
+    tab.click("Add a link")
+    tab.type("Who eats", "Wolves")
+    tab.type("What they eat", "Lemmings")
+    tab.click(css("dialog label", text: season))
+    tab.type("What they said (optional)", note)
+    tab.type("Who told us", source)
+    tab.click("Save")
+  }
+}
+
+fn seasons_drawn(tab: BrowserTab) -> List<Str> {
+  var drawn = List<Str>()
+  for season in ["Winter", "Spring", "Summer"] {
+    tab.click(season)
+    if has_arrow(tab, "lemming", "wolf") { drawn.push(season) }
+  }
+
+  drawn
+}
+
+fn in_notebook(tab: BrowserTab) -> List<Text> {
+  tab.click("Notebook")
+  tab.texts(css(".links tbody tr"))
+    .filter_map(row => row.strip_prefix("Wolves Lemmings ").map(it => Text(it)))
+}
+
+test "removing one family's link leaves another's for the same pair" {
+  tab = open_in("Winter")
+  add_wolves_eat_lemmings(tab, [("Anaana", "Winter", ""), ("Ataata", "Summer", "")])
+  tab.click("Wolves")
+  tab.click("Change Wolves eat Lemmings, from Anaana")
+  tab.click("Remove")
+  expect seasons_drawn(tab) == ["Summer"]
+  expect in_notebook(tab) == ["Summer Ataata"]
+}
+
+test "a second link from one person for the same pair replaces nothing" {
+  tab = open_in("Winter")
+  add_wolves_eat_lemmings(tab, [
+    ("Anaana", "Winter", "when caribou are far"),
+    ("Anaana", "Summer", "near the den"),
+  ])
+  expect seasons_drawn(tab) == ["Winter", "Summer"]
+  expect in_notebook(tab) == ["Winter Anaana when caribou are far", "Summer Anaana near the den"]
 }

@@ -45,6 +45,16 @@ test "every name is listed with its source, and the picture has the newest" {
   expect tab.texts(css(".token[aria-label='Ringed seals'] small")) == ["ᓇᑦᑎᖅ nattiq"]
 }
 
+test "removing one person's name leaves the same name from another" {
+  tab = open_in("Winter")
+  tab.click("Ringed seals")
+  for source in ["Anaana", "Ataata"] { add_name(tab, "natsiq", source) }
+  tab.click(css(".names .entry:last-child button"))
+  tab.click("Remove")
+  expect tab.texts(css(".names :is(.name, .source)"))[2..] == ["natsiq", "Anaana"]
+  expect tab.texts(css(".token[aria-label='Ringed seals'] small")) == ["natsiq"]
+}
+
 test "a season can be given the community's own name" {
   tab = open_in("Summer")
   add_name(tab, "auyaq", "Ataata")
