@@ -72,15 +72,45 @@ pub fn nudge_species(id: Id, spot: Spot) { change(it => it.move_species(id, spot
 
 pub fn remove_species(id: Id) { change(it => it.remove_species(id)) }
 
-pub fn put_link(id: Id, link: Link, seen: Link?) { change(it => it.put_link(id, link, seen)) }
-
-pub fn remove_link(id: Id) { change(it => it.remove_link(id)) }
-
-pub fn put_name(id: Id, name: LocalName, seen: LocalName?) {
-  change(it => it.put_name(id, name, seen))
+// Every link and name is as it was, apart from the link or the name whose id is given.
+spec fn touches_only(was: FoodWeb, now: FoodWeb, link: Id?, name: Id?) -> Bool {
+  every id: Id {
+    (link == id or now.links.get(id) == was.links.get(id))
+      and (name == id or now.names.get(id) == was.names.get(id))
+  }
 }
 
-pub fn remove_name(id: Id) { change(it => it.remove_name(id)) }
+pub fn put_link(id: Id, link: Link, seen: Link?) {
+  change(it => {
+    claim touches_only(old it, it, id, none)
+
+    it.put_link(id, link, seen)
+  })
+}
+
+pub fn remove_link(id: Id) {
+  change(it => {
+    claim touches_only(old it, it, id, none)
+
+    it.remove_link(id)
+  })
+}
+
+pub fn put_name(id: Id, name: LocalName, seen: LocalName?) {
+  change(it => {
+    claim touches_only(old it, it, none, id)
+
+    it.put_name(id, name, seen)
+  })
+}
+
+pub fn remove_name(id: Id) {
+  change(it => {
+    claim touches_only(old it, it, none, id)
+
+    it.remove_name(id)
+  })
+}
 
 // Keeps the web that it replaces. If there's no room to, and it `must_keep` that, it changes
 // nothing and returns false.
