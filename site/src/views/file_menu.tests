@@ -139,3 +139,14 @@ test "no rescue is offered if the web could always be read" {
   expect tab.is_visible("Save a copy")
     and not tab.is_visible("Download the web that couldn't be read")
 }
+
+test "the menu has room for its longest choices" {
+  set_time_limit(120s)
+  tab = open_damaged()
+  tab.resize(each(360, 1280), 800)
+  for work in [Work.move, :new_web] { work_on(tab, work) }
+  tab.click("File")
+  expect tab.is_visible("Bring back the web that was replaced")
+  expect tab.is_visible("Download the web that couldn't be read")
+  expect not tab.overflows_horizontally(css(".choices, .choices button"))
+}
