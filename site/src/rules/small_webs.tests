@@ -1,7 +1,9 @@
 // Small food webs for tests of the rules.
-import ./food_web { FoodWeb, Link }
+import ./food_web { FoodWeb, Link, LocalName }
+import ./roster { SavedCopy }
 import ./seasons { Season }
 import ./species { Species, Spot }
+import ./starter
 
 // Each row is an eater, its food, and the one season of that link. Each living thing's id is also
 // its name.
@@ -28,4 +30,29 @@ pub fn web_with(rows: [(Str, Str)]) -> FoodWeb {
 
 pub fn add_bird(edit web: FoodWeb, id: Str, name: Str) {
   web.put_species(id, Species { name, picture: :raven, habitat: :sky, spot: Spot { x: 500, y: 90 } })
+}
+
+pub fn in_winter(eater: Str, food: Str, source: Str) -> Link {
+  Link { eater, food, seasons: [:winter], source }
+}
+
+pub fn name_for(id: Str, text: Str, source: Str) -> LocalName {
+  LocalName { subject: :species(id), text, source }
+}
+
+// The starter, after a class has worked on it.
+pub fn starter_after<E>(work: fn(edit FoodWeb) fails E) -> FoodWeb fails E {
+  var web = starter.web()
+  work(edit web)
+  web
+}
+
+pub fn correct_name(edit web: FoodWeb, id: Str, text: Str) {
+  was = web.names[id]
+  web.put_name(id, LocalName { ..was, text, source: "Anaana" }, seen: was)
+}
+
+// Their files are a.json, b.json and so on.
+pub fn as_copies(webs: [FoodWeb]) -> List<SavedCopy> {
+  List.filled_by(webs.size, i => SavedCopy { file: "{"abcdef"[i..i + 1]}.json", web: webs[i] })
 }

@@ -1,0 +1,113 @@
+// What some saved copies have that our web doesn't.
+import ./entries { Entry, entries_of, in_year_order }
+import ./food_web { FoodWeb, Id, Link, LocalName }
+import ./roster { Newcomer, Roster, SavedCopy }
+import ./starter
+
+// A link or a name as one copy has it. `from` is that copy's position.
+data Found { from: Int, id: Id, entry: Entry }
+
+// A link or a name that isn't here, put on our living things or on newcomers.
+pub data Row {
+  // It counts through all that the copies have, so it doesn't change when our web does.
+  key number: Int,
+  id: Id,
+  entry: Entry,
+  file: Text,
+  is_starters: Bool = false,
+  // Our own versions of it.
+  ours: Set<Entry> = Set(),
+}
+
+// The living thing that a copy calls `name` goes by another name here.
+pub data OtherName { file: Text, name: Text, id: Id }
+
+// A link that can't be added, since both of its ends are the living thing `id`. `eater` and `food`
+// are what its copy calls them.
+pub data Loop { file: Text, eater: Text, food: Text, link: Link, id: Id }
+
+pub data Offer { roster: Roster, rows: List<Row>, other_names: List<OtherName>, loops: List<Loop> }
+
+pub fn Offer.new(ours: FoodWeb, copies: [SavedCopy]) -> Offer {
+  roster = Roster(ours, copies)
+  Offer {
+    rows: new_rows(ours, copies, roster),
+    other_names: other_names(copies, roster),
+    loops: loops(copies, roster),
+    roster,
+  }
+}
+
+pub fn Offer.has_nothing_new(self) -> Bool { @roster.newcomers.is_empty() and @rows.is_empty() }
+
+fn all_found(copies: [SavedCopy]) -> List<Found> {
+  List
+    .filled_by(copies.size, from => from)
+    .flat_map(from => entries_of(copies[from].web).map(((id, entry)) => Found { from, id, entry }))
+}
+
+// One of a copy's entries, on the living things that its own turn out to be. It's none for a loop.
+fn carried_over(entry: Entry, theirs: FoodWeb, roster: Roster) -> Entry? {
+  match entry {
+    :link(link) => {
+      (eater, food) = (roster.identify(theirs, link.eater), roster.identify(theirs, link.food))
+      if eater == food { none } else { Entry.link(Link { ..link, eater, food }) }
+    }
+    :name(name) => {
+      :species(id) = name.subject else return entry
+      Entry.name(LocalName { ..name, subject: :species(roster.identify(theirs, id)) })
+    }
+  }
+}
+
+fn gists_of(web: FoodWeb) -> Set<Entry> { Set.of(entries_of(web).map(it => it.1.gist())) }
+
+fn new_rows(ours: FoodWeb, copies: [SavedCopy], roster: Roster) -> List<Row> {
+  (here, starters) = (gists_of(ours), gists_of(starter.web()))
+  var rows = Map<Entry, Row>()
+  for number, found in all_found(copies) {
+    saved = copies[found.from]
+    entry = carried_over(found.entry, saved.web, roster) else continue
+    gist = entry.gist()
+    if here.has(gist) { continue }
+
+    // It may be a later copy that shows a repeated entry to be a version of ours.
+    edit row = rows.get_or_insert(gist, Row { number, id: found.id, entry, file: saved.file })
+    row.ours.extend(entry.versions_in(ours, found.id))
+    if starters.has(gist) or starters.has(found.entry.gist()) { row.is_starters = true }
+  }
+
+  rows.values()
+}
+
+fn other_names(copies: [SavedCopy], roster: Roster) -> List<OtherName> {
+  var found = Map<(Id, Text), OtherName>()
+  for saved in copies {
+    for their_id, species in saved.web.species {
+      (id, name) = (roster.identify(saved.web, their_id), species.name)
+      if name == roster.everyone[id].name or found.has((id, name)) { continue }
+      found[(id, name)] = OtherName { file: saved.file, name, id }
+    }
+  }
+
+  found.values()
+}
+
+fn loops(copies: [SavedCopy], roster: Roster) -> List<Loop> {
+  var found = List<Loop>()
+  for saved in copies {
+    for _, link in saved.web.links {
+      id = roster.identify(saved.web, link.eater)
+      if id != roster.identify(saved.web, link.food) { continue }
+      if found.any(earlier => earlier.id == id and is_told_alike(earlier.link, link)) { continue }
+      (eater, food) = (saved.web.species[link.eater].name, saved.web.species[link.food].name)
+      found.push(Loop { file: saved.file, eater, food, link, id })
+    }
+  }
+
+  found
+}
+
+fn is_told_alike(a: Link, b: Link) -> Bool {
+  in_year_order(a.seasons) == in_year_order(b.seasons) and a.source == b.source and a.note == b.note
+}
