@@ -62,8 +62,12 @@ fn carried_over(entry: Entry, theirs: FoodWeb, roster: Roster) -> Entry? {
 
 fn gists_of(web: FoodWeb) -> Set<Entry> { Set.of(entries_of(web).map(it => it.1.gist())) }
 
+const starters = gists_of(starter.web())
+
+pub fn is_as_starter_has_it(entry: Entry) -> Bool { starters.has(entry.gist()) }
+
 fn new_rows(ours: FoodWeb, copies: [SavedCopy], roster: Roster) -> List<Row> {
-  (here, starters) = (gists_of(ours), gists_of(starter.web()))
+  here = gists_of(ours)
   var rows = Map<Entry, Row>()
   for number, found in all_found(copies) {
     saved = copies[found.from]
@@ -74,7 +78,7 @@ fn new_rows(ours: FoodWeb, copies: [SavedCopy], roster: Roster) -> List<Row> {
     // It may be a later copy that shows a repeated entry to be a version of ours.
     edit row = rows.get_or_insert(gist, Row { number, id: found.id, entry, file: saved.file })
     row.ours.extend(entry.versions_in(ours, found.id))
-    if starters.has(gist) or starters.has(found.entry.gist()) { row.is_starters = true }
+    if is_as_starter_has_it(entry) or is_as_starter_has_it(found.entry) { row.is_starters = true }
   }
 
   rows.values()

@@ -1,0 +1,61 @@
+// Which of the things that the copies offer are ticked.
+import ./food_web { Id }
+import ./offer { Offer, Row, is_as_starter_has_it }
+import ./species { Species }
+import ./starter
+
+// The boxes that are settled, which stay as they are when the offer is brought up to date. The
+// others are as they would start.
+pub type Ticks { species: Map<Id, Bool> = Map(), rows: Map<Int, Bool> }
+
+// What Add would take.
+pub data Ticked { species: Map<Id, Species>, rows: List<Row> }
+
+// A row that starts unticked is settled, so that another tab's save can't tick it.
+pub fn Ticks.new(offer: Offer) -> Ticks {
+  Ticks {
+    rows: Map.of(offer.rows.filter(row => not starts_ticked(row)), row => (row.number, false)),
+  }
+}
+
+fn starts_ticked(row: Row) -> Bool {
+  not row.is_starters and row.ours.all(ours => is_as_starter_has_it(ours))
+}
+
+const starter_web = starter.web()
+
+fn is_starters(id: Id, species: Species) -> Bool {
+  starter_web.species.get(id) is some(first) and Species { ..species, spot: first.spot } == first
+}
+
+pub fn Ticks.applied_to(self, offer: Offer) -> Ticked {
+  rows = offer.rows.filter(row => {
+    (@rows.get(row.number) else starts_ticked(row))
+      and row.entry.needs().all(id => @species.get(id) != false)
+  })
+
+  needed = Set.of(rows.flat_map(row => row.entry.needs()))
+  var species = Map<Id, Species>()
+  for id, newcomer in offer.roster.newcomers {
+    is_wanted = @species.get(id) else (not is_starters(id, newcomer.species))
+    if is_wanted or needed.has(id) { species[id] = newcomer.species }
+  }
+
+  Ticked { species, rows }
+}
+
+// Its living things are ticked either way: a row that's being unticked had them ticked already.
+pub fn Ticks.set_row(edit self, offer: Offer, row: Row, is_ticked: Bool) {
+  @rows[row.number] = is_ticked
+  for id in row.entry.needs() {
+    if offer.roster.newcomers.has(id) { @species[id] = true }
+  }
+}
+
+pub fn Ticks.set_species(edit self, offer: Offer, id: Id, is_ticked: Bool) {
+  @species[id] = is_ticked
+  if is_ticked { return }
+  for row in offer.rows {
+    if row.entry.needs().has(id) { @rows[row.number] = false }
+  }
+}
