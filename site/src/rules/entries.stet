@@ -52,3 +52,11 @@ fn first_id(id: Id) -> Id { id.cut('~').0 }
 pub fn Entry.versions_in(self, web: FoodWeb, id: Id) -> List<Entry> {
   [first_id(id), id, @version_id(id)].filter_map(related => @counterpart(web, related))
 }
+
+// The id to add it to `web` under, which is its own if that's free.
+pub fn Entry.free_id(self, web: FoodWeb, id: Id) -> Id {
+  if @counterpart(web, id) is none { return id }
+  var free = @version_id(id)
+  while @counterpart(web, free) is not none { free.add("~") }
+  free
+}
