@@ -8,8 +8,10 @@ import ./rules/food_web { FoodWeb }
 import ./rules/species { can_be_seen }
 import ./state/classroom
 import ./state/editing
+import ./state/gathering
 import ./state/kept_web
 import ./state/viewing
+import ./views/copy_list { CopyList }
 import ./views/file_menu { StorageWarnings }
 import ./views/link_form { LinkForm }
 import ./views/local_names { NameForm }
@@ -51,6 +53,7 @@ claim never uses Storage.set except [
   classroom.remove_link,
   classroom.put_name,
   classroom.remove_name,
+  classroom.add_from_copies,
   classroom.replace_web,
   classroom.undo,
   classroom.redo,
@@ -91,6 +94,7 @@ view Page() {
       some(:name(id, subject)) => <NameForm key={id} id={id} subject={subject}/>
       none => {}
     }
+    if gathering.is_open { <CopyList/> }
     <dialog.ConfirmDialog/>
     <toasts.ToastList/>
     <tooltips.Tooltips/>

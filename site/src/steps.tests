@@ -77,7 +77,7 @@ pub fn mark_in(tab: BrowserTab, place: Str) -> Verdict? {
 pub fn open_file(tab: BrowserTab, bytes: [u8]) {
   tab.add_file("ours.json", "application/json", bytes)
   tab.click("File")
-  tab.type(css("input[type=file]"), "ours.json")
+  tab.type(css("input[type=file]:not([multiple])"), "ours.json")
 }
 
 pub fn choose(tab: BrowserTab, item: Str) {

@@ -41,7 +41,8 @@ fn Entry.counterpart(self, web: FoodWeb, id: Id) -> Entry? {
 }
 
 // A correction keeps an entry's id, so a version that's added beside another needs an id of its
-// own. That's made from the first id and what it says, so it's still known once it's been corrected.
+// own. That's made from the first id and what it says, so it's still known once it's been
+// corrected.
 fn Entry.version_id(self, id: Id) -> Id {
   "{first_id(id)}~{fnv.hash_32(json.encode(@gist()).bytes)}"
 }

@@ -29,7 +29,12 @@ pub fn web_with(rows: [(Str, Str)]) -> FoodWeb {
 }
 
 pub fn add_bird(edit web: FoodWeb, id: Str, name: Str) {
-  web.put_species(id, Species { name, picture: :raven, habitat: :sky, spot: Spot { x: 500, y: 90 } })
+  web.put_species(id, Species {
+    name,
+    picture: :raven,
+    habitat: :sky,
+    spot: Spot { x: 500, y: 90 },
+  })
 }
 
 pub fn in_winter(eater: Str, food: Str, source: Str) -> Link {

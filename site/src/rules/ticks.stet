@@ -11,6 +11,8 @@ pub type Ticks { species: Map<Id, Bool> = Map(), rows: Map<Int, Bool> }
 // What Add would take.
 pub data Ticked { species: Map<Id, Species>, rows: List<Row> }
 
+pub fn Ticks.empty() -> Ticks { Ticks { rows: Map() } }
+
 // A row that starts unticked is settled, so that another tab's save can't tick it.
 pub fn Ticks.new(offer: Offer) -> Ticks {
   Ticks {

@@ -1,9 +1,12 @@
 // The class's web, which is saved in the browser. Other files change it only through this one.
 import storage
 import extra/undo
+import ../geometry/spots
+import ../rules/adding
 import ../rules/food_web { FoodWeb, Id, Link, LocalName, Subject }
 import ../rules/species { Species, Spot }
 import ../rules/starter
+import ../rules/ticks { Ticked }
 import ./kept_web
 
 const storage_key = "food-web"
@@ -110,6 +113,10 @@ pub fn remove_name(id: Id) {
 
     it.remove_name(id)
   })
+}
+
+pub fn add_from_copies(ticked: Ticked) {
+  change(it => adding.add(edit it, Ticked { ..ticked, species: spots.placed(it, ticked.species) }))
 }
 
 // Keeps the web that it replaces. If there's no room to, and it `must_keep` that, it changes

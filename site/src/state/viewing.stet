@@ -69,4 +69,7 @@ pub fn choose_shift(chosen: Shift) {
 
 pub fn show_whole_web() { @is_centered = false }
 
+// Otherwise a living thing that had been removed would be back on the trail once it's added again.
+pub fn forget_removed_stops() { @walked = @trail }
+
 pub fn clear_trail() { @walked = Trail.empty() }

@@ -1,4 +1,5 @@
 .choices { display: grid; gap: 2px }
+.copies { display: grid }
 .choices small { margin-bottom: 6px }
 .choices :global(button) { justify-content: start; height: auto; text-align: start; white-space: normal }
 

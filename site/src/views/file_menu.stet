@@ -1,4 +1,4 @@
-// Saves the web to a file, opens one, prints, or starts again.
+// Saves the web to a file, opens one, adds from several, prints, or starts again.
 import browser
 import icons { Icon }
 import router
@@ -10,6 +10,7 @@ import ../rules/food_web { FoodWeb }
 import ../rules/starter
 import ../rules/web_file
 import ../state/classroom
+import ../state/gathering
 import ../state/kept_web
 import ../state/viewing
 
@@ -36,6 +37,12 @@ pub view FileMenu() {
         <Icon name={icons.folder_open}/>
         "Open a copy"
       </uploads.FileButton>
+      <uploads.DropZone class="copies" on.files={add_from(value)}>
+        <uploads.FileButton class="ghost" accept=".json" on.files={add_from(value)}>
+          <Icon name={icons.copy_plus}/>
+          "Add from copies"
+        </uploads.FileButton>
+      </uploads.DropZone>
       <button class="ghost" on.click={print()}>
         <Icon name={icons.printer}/>"Print this screen"
       </button>
@@ -118,6 +125,11 @@ action open(file: File) {
   }
 
   offer(web, "the one in {Files.name(file)}")
+}
+
+fn add_from(files: List<File>) {
+  menus.close_popover()
+  gathering.open(files)
 }
 
 fn bring_back() {

@@ -1,0 +1,189 @@
+// Lists what the chosen copies have that isn't here, to be ticked and added.
+import widgets/dialog
+import widgets/toasts
+import ../rules/entries { Entry }
+import ../rules/food_web { Id, Link, Subject }
+import ../rules/offer { Loop, Row }
+import ../rules/roster { Newcomer }
+import ../rules/seasons
+import ../state/classroom
+import ../state/gathering
+import ./portrait { Portrait }
+
+live ticked_numbers = Set.of(gathering.ticked.rows.map(row => row.number))
+
+fn counts() -> Text {
+  links = gathering.ticked.rows.count(row => row.entry is :link(_))
+  names = gathering.ticked.rows.count(row => row.entry is :name(_))
+  things = gathering.ticked.species.size.with_noun("living thing", "living things")
+  "{things}, {links.with_noun("link", "links")} and {names.with_noun("name", "names")}"
+}
+
+fn name_of(id: Id) -> Text { gathering.listed.roster.everyone.get(id)?.name else "" }
+
+fn label_of(subject: Subject) -> Text {
+  match subject {
+    :species(id) => name_of(id)
+    :season(season) => season.label
+  }
+}
+
+fn add() {
+  added = counts()
+  gathering.add()
+  if not classroom.has_save_failed { toasts.show("Added {added}.", kind: :success) }
+}
+
+pub view CopyList() {
+  <dialog.AlertDialog class="copies" aria-label="Add from copies" on.close={gathering.close()}>
+    <h2>"Add from copies"</h2>
+    <div class="scroller" role="group" aria-label="What the copies have" tabindex="0" autofocus>
+      for index, file in gathering.unopened key index {
+        <p class="alert danger typed" role="alert">"{file} isn't a web that this page can open."</p>
+      }
+      if gathering.listed.has_nothing_new() { <p>"There's nothing new to add."</p> }
+      <OtherNames/>
+      <Sections/>
+    </div>
+    <footer>
+      <p class="counts" role="status">"Ticked: {counts()}"</p>
+      <button on.click={gathering.close()}>"Cancel"</button>
+      <button
+        class="primary"
+        disabled={gathering.ticked.species.is_empty() and gathering.ticked.rows.is_empty()}
+        on.click={add()}
+      >
+        "Add"
+      </button>
+    </footer>
+  </dialog.AlertDialog>
+}
+
+view OtherNames() {
+  if gathering.listed.other_names.is_empty() { return }
+  <section data-kind="other-names">
+    <h3>"Going by another name"</h3>
+    for index, other in gathering.listed.other_names key index {
+      <p class="typed">
+        <b>{other.name}</b>
+        if gathering.listed.roster.newcomers.get(other.id) is some(newcomer) {
+          " in {other.file} are the " <b>{name_of(other.id)}</b> " in {newcomer.file}."
+        } else {
+          " in {other.file} are our " <b>{name_of(other.id)}</b> "."
+        }
+      </p>
+    }
+  </section>
+}
+
+view Sections() {
+  live links = gathering.listed.rows.filter(row => row.entry is :link(_))
+  live names = gathering.listed.rows.filter(row => row.entry is :name(_))
+
+  if not gathering.listed.roster.newcomers.is_empty() {
+    <section data-kind="species">
+      <h3>"Living things"</h3>
+      <ul>
+        for id, newcomer in gathering.listed.roster.newcomers {
+          <NewcomerItem id={id} newcomer={newcomer}/>
+        }
+      </ul>
+    </section>
+  }
+  if not @links.is_empty() or not gathering.listed.loops.is_empty() {
+    <section data-kind="links">
+      <h3>"Links"</h3>
+      <ul>
+        for row in @links { <RowItem row={row}/> }
+        for index, looped in gathering.listed.loops key index { <LoopItem looped={looped}/> }
+      </ul>
+    </section>
+  }
+  if not @names.is_empty() {
+    <section data-kind="names">
+      <h3>"Local names"</h3>
+      <ul>
+        for row in @names { <RowItem row={row}/> }
+      </ul>
+    </section>
+  }
+}
+
+view NewcomerItem(id: Id, newcomer: Newcomer) {
+  species = newcomer.species
+
+  <li>
+    <label>
+      <input
+        type="checkbox"
+        checked={gathering.ticked.species.has(id)}
+        on.change={gathering.tick_species(id, checked)}
+      />
+      <Portrait picture={species.picture} habitat={species.habitat}/>
+      <span class="words">
+        <b class="typed title">{species.name}</b>
+        <small>{species.habitat.label}</small>
+        <FileName file={newcomer.file}/>
+      </span>
+    </label>
+  </li>
+}
+
+view RowItem(row: Row) {
+  <li>
+    <label>
+      <input
+        type="checkbox"
+        checked={@ticked_numbers.has(row.number)}
+        on.change={gathering.tick_row(row, checked)}
+      />
+      <span class="words"><EntryWords entry={row.entry}/><FileName file={row.file}/></span>
+    </label>
+    for index, version in row.ours.keys() key index {
+      <div class="ours words">
+        <small class="caption">"Our version, which stays"</small>
+        <EntryWords entry={version}/>
+      </div>
+    }
+  </li>
+}
+
+view LoopItem(looped: Loop) {
+  <li>
+    <label>
+      <input type="checkbox" disabled/>
+      <span class="words">
+        <LinkWords eater={looped.eater} food={looped.food} link={looped.link}/>
+        <FileName file={looped.file}/>
+      </span>
+    </label>
+    <p class="why typed">
+      "This can't be added: both ends are {name_of(looped.id)} here, and a link joins two different living things."
+    </p>
+  </li>
+}
+
+view EntryWords(entry: Entry) {
+  match entry {
+    :link(link) => <LinkWords eater={name_of(link.eater)} food={name_of(link.food)} link={link}/>
+    :name(name) => {
+      <span class="typed title"><b>{name.text}</b>" for {label_of(name.subject)}"</span>
+      <Source source={name.source}/>
+    }
+  }
+}
+
+view LinkWords(eater: Str, food: Str, link: Link) {
+  <b class="typed title">"{eater} eat {food}"</b>
+  <small>{seasons.describe(link.seasons)}</small>
+  if not link.note.is_empty() { <span class="typed note">{link.note}</span> }
+  <Source source={link.source}/>
+}
+
+view Source(source: Str) {
+  <small>"Who told us: " <span class="typed source">{source}</span></small>
+}
+
+view FileName(file: Str) {
+  <small class="typed">"In {file}"</small>
+}

@@ -1,0 +1,254 @@
+import test_tabs { BrowserTab, css, open_tab }
+import ../rules/food_web { FoodWeb }
+import ../rules/small_webs { add_bird, correct_name, in_winter, name_for, starter_after }
+import ../rules/species { Species, Spot }
+import ../rules/starter
+import ../rules/web_file
+import ../steps {
+  add_link, add_name, add_species, ask, choose, open_in, problem, tokens, trail, verdict,
+}
+
+with test_tabs
+
+fn with_ravens() -> FoodWeb {
+  starter_after(it => {
+    add_bird(edit it, "a1", "Ravens")
+    it.put_name("a2", name_for("a1", " tulugaQ ", "Anaana"))
+    it.put_link("a3", in_winter("a1", "lemming", "Anaana"))
+  })
+}
+
+fn list_file(tab: BrowserTab, bytes: [u8]) {
+  tab.add_file("a.json", "application/json", bytes)
+  tab.click("File")
+  tab.type(css("input[type=file][multiple]"), "a.json")
+}
+
+fn list(tab: BrowserTab, web: FoodWeb) { list_file(tab, web_file.to_text(web).bytes) }
+
+// A test can only choose one file at a time, so it drops several on the button.
+fn list_all(tab: BrowserTab, files: [(Text, Text)]) {
+  for (name, text) in files { tab.add_file(name, "application/json", text.bytes) }
+  tab.click("File")
+  tab.drop_files("Add from copies", files.map(file => file.0[..]))
+}
+
+fn ticked(tab: BrowserTab) -> List<Text> { tab.texts(css("label:has(:checked) .title")) }
+
+fn unticked(tab: BrowserTab) -> List<Text> { tab.texts(css("label:not(:has(:checked)) .title")) }
+
+fn press(tab: BrowserTab, title: Str) { tab.click(css("label .title", text: title)) }
+
+fn counted(tab: BrowserTab) -> Text { tab.texts(css(".counts"))[0] }
+
+fn saved(tab: BrowserTab) -> FoodWeb {
+  text = tab.stored(:unsent, "food-web") else return starter.web()
+  web_file.from_text(text) else panic("what was saved can't be read")
+}
+
+fn sizes(tab: BrowserTab) -> (Int, Int, Int) {
+  web = saved(tab)
+  (web.species.size, web.links.size, web.names.size)
+}
+
+fn is_labeled(tab: BrowserTab, species: Str, name: Str) -> Bool {
+  label = css(".token[aria-label='{species}'] small")
+  tab.count(label, showing: name) == 1 and tab.texts(label) == [name.trim()]
+}
+
+fn names_on_card(tab: BrowserTab, species: Str) -> List<Text> {
+  tab.click(css(".token[aria-label='{species}']"))
+  tab.texts(css(".names .name"))
+}
+
+test "a copy's work is listed whole, can be canceled, and is added as one step for Undo" {
+  tab = open_in("Winter")
+  add_link(tab, "Wolves", "Lemmings", ["Winter"], "Ataata")
+  list(tab, with_ravens())
+  expect tab.texts(css("dialog li:has(:checked)")) == [
+    "Ravens In the air In a.json",
+    "Ravens eat Lemmings Winter Who told us: Anaana In a.json",
+    "tulugaQ for Ravens Who told us: Anaana In a.json",
+  ]
+  expect unticked(tab).is_empty() and counted(tab) == "Ticked: 1 living thing, 1 link and 1 name"
+  tab.click("Cancel")
+  expect sizes(tab) == (19, 26, 20)
+
+  list(tab, with_ravens())
+  tab.click("Add")
+  expect sizes(tab) == (20, 27, 21) and is_labeled(tab, "Ravens", " tulugaQ ")
+  expect saved(tab).names.values().last() == name_for("a1", " tulugaQ ", "Anaana")
+
+  list(tab, with_ravens())
+  expect tab.is_visible("There's nothing new to add.") and tab.is_disabled("Add")
+  tab.click("Cancel")
+  tab.click("Undo")
+  tab.click("File")
+  expect sizes(tab) == (19, 26, 20) and not tab.is_visible("Bring back the web that was replaced")
+}
+
+test "copies are taken in the order of their names, and one that can't be opened is named" {
+  second = starter_after(it => {
+    add_bird(edit it, "b1", "Ptarmigan")
+    add_bird(edit it, "b2", " ravens")
+    it.put_name("b3", name_for("b2", "tulugaq", "Ataata"))
+    it.put_link("b4", in_winter("b2", "lemming", "Anaana"))
+    it.put_link("b5", in_winter("b2", "lemming", "anaana"))
+  })
+
+  tab = open_in("Winter")
+  list_all(tab, [
+    ("b.json", web_file.to_text(second)),
+    ("a.json", web_file.to_text(with_ravens())),
+    ("c.json", `{}`),
+  ])
+  expect problem(tab) == ["c.json isn't a web that this page can open."]
+  expect counted(tab) == "Ticked: 2 living things, 2 links and 2 names" and unticked(tab).is_empty()
+  expect tab.texts(css("[data-kind=other-names] p"))
+    == ["ravens in b.json are the Ravens in a.json."]
+  tab.click("Add")
+  expect sizes(tab) == (21, 27, 22) and tokens(tab)[19..] == ["Ravens", "Ptarmigan"]
+  expect (saved(tab).species["a1"].spot.x - saved(tab).species["b1"].spot.x).abs() > 100
+  expect is_labeled(tab, "Ravens", "tulugaq")
+  expect names_on_card(tab, "Ravens") == ["tulugaQ", "tulugaq"]
+}
+
+test "file names are in the order that a folder shows them in" {
+  tab = open_in("Winter")
+  list_all(tab, [("B.json", ""), ("a 10.json", ""), ("a 9.json", "")])
+  expect problem(tab).map(it => "{it.cut('.').0}") == ["a 9", "a 10", "B"]
+}
+
+test "the question that's being asked uses an added link at once" {
+  tab = open_in("Winter")
+  ask(tab, "Arctic cod", "Ringed seals")
+  expect verdict(tab)[0] == "Likely to fall"
+  list(tab, starter_after(it => it.put_link("1", in_winter("seal", "amphipod", "Ataata"))))
+  tab.click("Add")
+  expect verdict(tab)[0] == "Uncertain" and trail(tab) == ["Fewer Arctic cod", "Ringed seals"]
+  expect tab.count(css(".route")) == 2
+  expect tab.texts(css(".route[data-tone=rise] :is(.stop b, .source)"))
+    == ["Fewer Arctic cod", "Starter lesson", "More Amphipods", "Ataata", "More Ringed seals"]
+  tab.click("Freeze-up")
+  expect verdict(tab)[0] == "Likely to fall"
+}
+
+fn correct(tab: BrowserTab, name: Str, corrected: Str) {
+  tab.click("Change the name {name}")
+  tab.type("Local name", corrected)
+  tab.type("Who told us", "Anaana")
+  tab.click("Save")
+}
+
+test "an old copy doesn't bring back what we removed or corrected, unless a new link needs it" {
+  tab = open_in("Winter")
+  tab.click("Wolves")
+  steps.remove_species(tab, "Wolves")
+  tab.click("Ringed seals")
+  correct(tab, "ᓇᑦᑎᖅ nattiq", "natsiq")
+  tab.click("Whole web")
+  list(tab, with_ravens())
+  expect ticked(tab) == ["Ravens", "Ravens eat Lemmings", "tulugaQ for Ravens"]
+  expect unticked(tab)
+    == ["Wolves", "Wolves eat Caribou", "ᓇᑦᑎᖅ nattiq for Ringed seals", "ᐊᒪᕈᖅ amaruq for Wolves"]
+  tab.click("Add")
+  expect is_labeled(tab, "Ringed seals", "natsiq") and not tokens(tab).has("Wolves")
+  expect sizes(tab) == (19, 25, 20)
+
+  list(tab, starter_after(it => it.put_link("1", in_winter("wolf", "lemming", "Ataata"))))
+  expect ticked(tab) == ["Wolves", "Wolves eat Lemmings"]
+  expect counted(tab) == "Ticked: 1 living thing, 1 link and 0 names"
+  press(tab, "Wolves")
+  expect ticked(tab).is_empty() and tab.is_disabled("Add")
+  press(tab, "ᐊᒪᕈᖅ amaruq for Wolves")
+  expect ticked(tab) == ["Wolves", "ᐊᒪᕈᖅ amaruq for Wolves"]
+}
+
+test "a living thing that was removed from the trail isn't back on it when it's added again" {
+  tab = open_in("Winter")
+  for name in ["Caribou", "Wolves"] { tab.click(name) }
+  steps.remove_species(tab, "Wolves")
+  list(tab, starter.web())
+  press(tab, "Wolves")
+  tab.click("Add")
+  expect tokens(tab).has("Wolves") and trail(tab) == ["Caribou"]
+}
+
+test "another version of a name is shown beside ours, and adding it keeps both" {
+  tab = open_in("Winter")
+  tab.click("Caribou")
+  add_name(tab, "tuktuu", "Anaana")
+  choose(tab, "Save a copy")
+  correct(tab, "tuktuu", "tuktu")
+  list_file(tab, tab.downloads()[0].body)
+  expect ticked(tab).is_empty() and unticked(tab) == ["tuktuu for Caribou"]
+  expect tab.texts(css("li .ours"))
+    == ["Our version, which stays tuktu for Caribou Who told us: Anaana"]
+  press(tab, "tuktuu for Caribou")
+  tab.click("Add")
+  expect names_on_card(tab, "Caribou") == ["ᑐᒃᑐ tuktu", "tuktu", "tuktuu"]
+
+  tab.click("Whole web")
+  list(tab, starter_after(it => correct_name(edit it, "seal", "natsiq")))
+  expect ticked(tab) == ["natsiq for Ringed seals"]
+  expect tab.texts(css(".ours .title")) == ["ᓇᑦᑎᖅ nattiq for Ringed seals"]
+  tab.click("Add")
+  expect is_labeled(tab, "Ringed seals", "natsiq")
+  expect names_on_card(tab, "Ringed seals") == ["ᓇᑦᑎᖅ nattiq", "natsiq"]
+}
+
+test "another version of a link is shown beside ours, and arrives just as it was typed" {
+  theirs = Link {
+    ..in_winter("wolf", "fox", " ᐊᑖᑕ  a"),
+    seasons: [:summer, :winter],
+    note: "Two  pups",
+  }
+
+  tab = open_in("Winter")
+  ours = starter_after(it => it.put_link("1", in_winter("wolf", "lemming", "Ataata")))
+  tab.store(:unsent, "food-web", web_file.to_text(ours))
+  list(tab, starter_after(it => it.put_link("1", theirs)))
+  expect tab.texts(css("dialog li:not(:has(:checked)) > *")) == [
+    "Wolves eat Arctic foxes Winter, Summer Two pups Who told us: ᐊᑖᑕ a In a.json",
+    "Our version, which stays Wolves eat Lemmings Winter Who told us: Ataata",
+  ]
+  expect tab.count(css("label .typed"), showing: " ᐊᑖᑕ  a") == 1
+  press(tab, "Wolves eat Arctic foxes")
+  tab.click("Add")
+  expect saved(tab).links.values() == ours.links.values() + [theirs]
+}
+
+test "the list says who a renamed living thing is, and why a link to itself can't be added" {
+  theirs = starter_after(it => {
+    wolves = it.species["wolf"]
+    it.put_species("wolf", Species { ..wolves, name: "Grey wolves" }, seen: wolves)
+    it.move_species("wolf", Spot { x: 300, y: 700 })
+    add_bird(edit it, "1", "Wolves")
+    it.put_link("2", in_winter("wolf", "lemming", "Ataata"))
+    it.put_link("3", in_winter("1", "wolf", "Ataata"))
+  })
+
+  tab = open_in("Winter")
+  list(tab, theirs)
+  expect tab.texts(css("[data-kind=other-names] p")) == ["Grey wolves in a.json are our Wolves."]
+  expect ticked(tab) == ["Wolves eat Lemmings"]
+  expect tab.texts(css("li:has(:disabled) :is(.title, .why)")) == [
+    "Wolves eat Grey wolves",
+    "This can't be added: both ends are Wolves here, and a link joins two different living things.",
+  ]
+  tab.click("Add")
+  expect sizes(tab) == (19, 26, 20) and saved(tab).species == starter.web().species
+  expect steps.has_arrow(tab, "lemming", "wolf")
+}
+
+test "adding leaves the kept web alone, and isn't called done if it couldn't be saved" {
+  is_full = each(true, false)
+  tab = open_in("Winter")
+  kept = web_file.to_text(starter_after(it => it.remove_species("wolf")))
+  tab.store(:unsent, "kept-web", kept)
+  list(tab, with_ravens())
+  tab.set_storage_full(is_full)
+  tab.click("Add")
+  expect tab.screen().contains("Added 1 living thing, 1 link and 1 name.") == (not is_full)
+  expect tab.is_visible("Save a copy now") == is_full and tab.stored(:unsent, "kept-web") == kept
+}
