@@ -3,7 +3,7 @@ import storage
 import extra/undo
 import ../geometry/spots
 import ../rules/adding
-import ../rules/food_web { FoodWeb, Id, Link, LocalName, Subject }
+import ../rules/food_web { ChangedMeanwhile, FoodWeb, Id, Link, LocalName, Subject }
 import ../rules/species { Species, Spot }
 import ../rules/starter
 import ../rules/ticks { Ticked }
@@ -115,8 +115,13 @@ pub fn remove_name(id: Id) {
   })
 }
 
-pub fn add_from_copies(ticked: Ticked) {
-  change(it => adding.add(edit it, Ticked { ..ticked, species: spots.placed(it, ticked.species) }))
+// `seen` is the web that the list was made for. If another tab has saved since, nothing is added.
+pub fn add_from_copies(ticked: Ticked, seen: FoodWeb) {
+  @store.read_again()
+  change(it => {
+    if not it.is_identical(seen) { fail ChangedMeanwhile {} }
+    adding.add(edit it, Ticked { ..ticked, species: spots.placed(it, ticked.species) })
+  })
 }
 
 // Keeps the web that it replaces. If there's no room to, and it `must_keep` that, it changes

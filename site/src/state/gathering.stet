@@ -1,6 +1,6 @@
 // The copies that the class is adding from, and what it has ticked in their list.
 import locale
-import ../rules/food_web { Id }
+import ../rules/food_web { ChangedMeanwhile, FoodWeb, Id }
 import ../rules/offer { Offer, Row }
 import ../rules/roster { SavedCopy }
 import ../rules/ticks { Ticks }
@@ -14,7 +14,12 @@ var copies = List<SavedCopy>()
 // The names of the files that couldn't be opened.
 pub var unopened = List<Text>()
 var boxes = Ticks.empty()
+var web_at_first = FoodWeb.empty()
 
+// Whether Add has met a save that this tab hadn't heard of, and so has added nothing.
+pub var was_held_back = false
+
+pub live is_updated = not classroom.web.is_identical(@web_at_first)
 pub live listed = Offer(classroom.web, @copies)
 pub live ticked = @boxes.applied_to(@listed)
 
@@ -32,7 +37,7 @@ pub action open(files: List<File>) {
   }
 
   (@copies, @unopened, @is_open) = (opened, refused, true)
-  @boxes = Ticks(@listed)
+  (@boxes, @web_at_first, @was_held_back) = (Ticks(@listed), classroom.web, false)
 }
 
 pub fn close() { (@copies, @is_open) = ([], false) }
@@ -41,8 +46,14 @@ pub fn tick_species(id: Id, is_ticked: Bool) { @boxes.set_species(@listed, id, i
 
 pub fn tick_row(row: Row, is_ticked: Bool) { @boxes.set_row(@listed, row, is_ticked) }
 
-pub fn add() {
+// Returns false if the list had to be brought up to date first, and is still open.
+pub fn add() -> Bool {
   viewing.forget_removed_stops()
-  classroom.add_from_copies(@ticked)
+  classroom.add_from_copies(@ticked, classroom.web) catch ChangedMeanwhile(_) {
+    @was_held_back = true
+    return false
+  }
+
   close()
+  true
 }

@@ -43,4 +43,5 @@ small { color: var(--muted-foreground); font-size: 0.85rem }
 .ours, .why { margin-inline-start: calc(1.2rem + 10px); padding: 6px 10px; border-radius: 8px; background: var(--accent) }
 
 footer { display: flex; flex-flow: row wrap; align-items: center; justify-content: end; gap: 8px; padding: 10px 16px }
+.updated { flex-basis: 100% }
 .counts { flex: 1 1 18rem }

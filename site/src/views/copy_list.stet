@@ -30,7 +30,7 @@ fn label_of(subject: Subject) -> Text {
 
 fn add() {
   added = counts()
-  gathering.add()
+  if not gathering.add() { return }
   if not classroom.has_save_failed { toasts.show("Added {added}.", kind: :success) }
 }
 
@@ -46,6 +46,12 @@ pub view CopyList() {
       <Sections/>
     </div>
     <footer>
+      if gathering.is_updated {
+        <p class="alert warning updated" role="alert">
+          "Another tab has saved, so this list has been brought up to date."
+          if gathering.was_held_back { " Nothing has been added yet." }
+        </p>
+      }
       <p class="counts" role="status">"Ticked: {counts()}"</p>
       <button on.click={gathering.close()}>"Cancel"</button>
       <button

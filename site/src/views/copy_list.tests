@@ -1,4 +1,4 @@
-import test_tabs { BrowserTab, css, open_tab }
+import test_tabs { BrowserTab, css }
 import ../rules/food_web { FoodWeb }
 import ../rules/small_webs { add_bird, correct_name, in_winter, name_for, starter_after }
 import ../rules/species { Species, Spot }
@@ -251,4 +251,56 @@ test "adding leaves the kept web alone, and isn't called done if it couldn't be 
   tab.click("Add")
   expect tab.screen().contains("Added 1 living thing, 1 link and 1 name.") == (not is_full)
   expect tab.is_visible("Save a copy now") == is_full and tab.stored(:unsent, "kept-web") == kept
+}
+
+const updated = "Another tab has saved, so this list has been brought up to date."
+
+test "another tab's work is kept, and the open list is brought up to date" {
+  (tab, other) = (open_in("Winter"), open_in("Winter"))
+  list(tab, with_ravens())
+  expect problem(tab).is_empty()
+  add_name(other, "ukiuq", "Ataata")
+  add_species(other, "RAVENS")
+  expect ticked(tab) == ["RAVENS eat Lemmings", "tulugaQ for RAVENS"] and problem(tab) == [updated]
+  tab.click("Add")
+  for either in [tab, other] {
+    expect sizes(either) == (20, 26, 22) and is_labeled(either, "RAVENS", " tulugaQ ")
+    expect either.texts(css(".seasons [data-season=winter] .typed")) == ["ukiuq"]
+    expect names_on_card(either, "RAVENS") == ["tulugaQ"]
+    expect either.texts(css("[data-side=food] .now b")) == ["Lemmings"]
+  }
+
+  tab.click("Undo")
+  expect sizes(other) == (20, 25, 21) and tab.is_disabled("Undo")
+}
+
+test "after a save that this tab hadn't heard of, Add first updates the list, and keeps its ticks" {
+  tab = open_in("Winter")
+  list(tab, with_ravens())
+  press(tab, "Ravens eat Lemmings")
+  theirs = starter_after(it => add_bird(edit it, "1", "RAVENS"))
+  tab.store(:unsent, "food-web", web_file.to_text(theirs), is_heard: false)
+  tab.click("Add")
+  expect saved(tab) == theirs and problem(tab) == ["{updated} Nothing has been added yet."]
+  expect ticked(tab) == ["tulugaQ for RAVENS"] and unticked(tab) == ["RAVENS eat Lemmings"]
+  tab.click("Add")
+  expect sizes(tab) == (20, 25, 21)
+}
+
+test "two tabs that are adding the same copy add it once" {
+  (tab, other) = (open_in("Winter"), open_in("Winter"))
+  for either in [tab, other] { list(either, with_ravens()) }
+  other.click("Add")
+  expect tab.is_visible("There's nothing new to add.") and tab.is_disabled("Add")
+  expect sizes(tab) == (20, 26, 21)
+}
+
+test "a living thing that another tab removes is listed, and ticked if a ticked link needs it" {
+  (tab, other) = (open_in("Winter"), open_in("Winter"))
+  list(tab, with_ravens())
+  other.click("Lemmings")
+  steps.remove_species(other, "Lemmings")
+  expect ticked(tab) == ["Lemmings", "Ravens", "Ravens eat Lemmings", "tulugaQ for Ravens"]
+  tab.click("Add")
+  expect sizes(tab) == (20, 23, 20)
 }
