@@ -304,3 +304,33 @@ test "a living thing that another tab removes is listed, and ticked if a ticked 
   tab.click("Add")
   expect sizes(tab) == (20, 23, 20)
 }
+
+fn pupils_copy(pupil: Int) -> FoodWeb {
+  source = "Anaanatsiaq".repeat(6)
+  starter_after(it => {
+    for bird in ["{pupil}a", "{pupil}b"] { add_bird(edit it, bird, "Birds {bird}") }
+    for index, food in starter.web().species.keys()[..9] {
+      it.put_link("{pupil} {index}", in_winter("{pupil}a", food, source))
+      it.put_name("{pupil} {index}", name_for(food, "ᓇᑦᑎᖅ {pupil}", source))
+    }
+  })
+}
+
+test "with thirty copies listed, Add and Cancel are in reach on a laptop and a phone" {
+  set_time_limit(120s)
+  (width, height) = each((1366, 768), (390, 800), (740, 360))
+  tab = open_in("Winter")
+  list_all(tab, List.filled_by(30, i => ("{i}.json", web_file.to_text(pupils_copy(i)))))
+  tab.resize(width, height)
+  expect counted(tab) == "Ticked: 60 living things, 270 links and 270 names"
+  expect tab.count(css("dialog li")) == 600
+  expect not tab.overflows_horizontally(css("dialog, .scroller"))
+  for distance in [0.0, 100_000.0] {
+    tab.scroll_by(css(".scroller"), 0.0, distance)
+    expect ["Add", "Cancel"].all(button => steps.is_on_screen(tab, button, width, height))
+  }
+
+  expect steps.is_on_screen(tab, css("[data-kind=names] li:last-child"), width, height)
+  tab.click("Add")
+  expect sizes(tab) == (79, 295, 290)
+}
