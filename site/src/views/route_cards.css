@@ -1,17 +1,23 @@
 p, h3 { margin: 0 }
 .disagreement { font-size: 0.9rem }
 
-.routes { display: grid; align-items: start; grid-auto-columns: minmax(0, 1fr); grid-auto-flow: column; gap: 8px }
+/* The routes are only side by side if each has room for the longest word of its stops. */
+.routes { display: flex; flex-wrap: wrap; align-items: start; gap: 8px }
 
 .route {
-  display: grid;
-  grid-template-columns: minmax(0, 1fr);
-  align-content: start;
+  display: flex;
+  flex: 1 1 0;
+  flex-direction: column;
   gap: 8px;
+  max-width: 100%;
   padding: 8px;
   border-top: 4px solid var(--tone);
   border-radius: 10px;
   background: var(--tone-wash);
+}
+
+@media (max-width: 480px) {
+  .route { flex-basis: 100% }
 }
 
 .route-line {
@@ -37,7 +43,7 @@ ol, li { margin: 0; padding: 0; list-style: none }
   font-size: 0.85rem;
   line-height: 1.15;
 
-  b { flex: 1; min-width: 0 }
+  b { flex: 1; min-width: 0; overflow-wrap: break-word }
   &.clash { outline: 2.5px solid #9a63dc }
 }
 

@@ -147,3 +147,19 @@ test "a list of routes that has to scroll still gives each button room for its w
   // "Directly" takes one line, and the fourth route takes at least three.
   expect heights[3] > 2.0 * heights[0]
 }
+
+// Each stop has two words, so it takes a third line if one is broken.
+test "no word of a route's stops is broken, on a phone or beside the picture" {
+  set_time_limit(120s)
+  (width, name) = each((390, "Copepods"), (320, "Copepods"), (1366, "Phytoplanktivores"))
+  tab = open_in("Summer")
+  tab.click("Copepods")
+  tab.click("Change Copepods")
+  tab.type("Name", name)
+  tab.click("Save")
+  tab.resize(width, 800)
+  ask(tab, "Arctic cod", name)
+  stops = tab.bounding_boxes(css(".stop b", showing: name))
+  line_height = 0.85 * 1.15 * 16.0
+  expect stops.size == 2 and stops.all(stop => stop.height < 2.5 * line_height)
+}
