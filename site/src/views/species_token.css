@@ -9,9 +9,8 @@
   border-radius: 50%;
   translate: -50% -50%;
   touch-action: none;
-  box-shadow: 0 0 0 calc(var(--rim-width, 3) * var(--unit)) var(--rim, white), 0 3px 10px rgb(0 10 30 / 0.45);
   animation: appear 0.5s;
-  transition: left 0.5s, top 0.5s, scale 0.5s, opacity 0.3s;
+  transition: left 0.5s, top 0.5s, scale 0.5s;
 
   &:hover, &:focus-visible { --rim: #ffd966; z-index: 1 }
 
@@ -20,9 +19,18 @@
 
   &.carried { z-index: 2; cursor: grabbing; transition: none }
   &.here { --rim: #ffd966; --rim-width: 6 }
-  &.resting:not(:focus-visible) { opacity: 0.7 }
-  &.faint:not(:hover, :focus-visible) { opacity: 0.6 }
+
+  /* The portrait fades, but the label only turns gray, so that it can be read on any scenery. */
+  &.resting:not(:focus-visible) { --fade: 0.7; --paper: #c6cfd9 }
+  &.faint:not(:hover, :focus-visible) { --fade: 0.6; --paper: #c6cfd9 }
+  &.faint b { font-weight: 400 }
 }
+
+.token :global(.portrait) {
+  box-shadow: 0 0 0 calc(var(--rim-width, 3) * var(--unit)) var(--rim, white), 0 3px 10px rgb(0 10 30 / 0.45);
+}
+
+.token :global(:is(.portrait, .mark)) { opacity: var(--fade, 1); transition: opacity 0.3s }
 
 .resting > :global(*) { filter: grayscale(1) }
 
@@ -56,7 +64,7 @@
   max-width: calc(190 * var(--unit));
   padding: var(--unit) calc(7 * var(--unit));
   border-radius: calc(8 * var(--unit));
-  background: rgb(255 255 255 / 0.95);
+  background: var(--paper, rgb(255 255 255 / 0.95));
   color: var(--ink);
   font-size: calc(15.5 * var(--unit));
   line-height: calc(18 * var(--unit));
@@ -64,5 +72,5 @@
 
   /* A name that's too long for its label ends in "…", and is whole on its card. */
   * { white-space: pre; overflow: hidden; text-overflow: ellipsis }
-  small { color: #34506a; font-size: calc(13 * var(--unit)); line-height: inherit }
+  small { color: #28415a; font-size: calc(13 * var(--unit)); line-height: inherit }
 }
