@@ -7,13 +7,22 @@ import ../state/viewing
 import ./portrait { NameOf, PortraitOf }
 import ./verdicts { VerdictMark }
 
+const far_right = 1_000_000
+
 pub view TrailBar() {
+  task show_latest_stops {
+    restart on viewing.trail.stops
+
+    await next_draw()
+    Window.scroll("stops", far_right, 0)
+  }
+
   <nav class="trail" aria-label="Trail">
     <span class="muted"><Icon name={icons.footprints}/>"Trail"</span>
     if viewing.trail.stops.is_empty() {
       <small class="muted">"Choose a living thing to start one."</small>
     } else {
-      <ol>
+      <ol id="stops">
         for stop in viewing.trail.stops { <li><Stop id={stop}/></li> }
       </ol>
       <button class="ghost small" on.click={viewing.clear_trail()}>"Clear the trail"</button>
