@@ -28,6 +28,20 @@ pub fn Entry.gist(self) -> Entry {
   :link(Link { ..link, seasons: in_year_order(link.seasons) })
 }
 
+// What it means for two entries to say the same thing.
+pub spec fn says_the_same(a: Entry, b: Entry) -> Bool {
+  (:link(first), :link(second)) = (a, b) else return a == b
+  first.eater == second.eater
+    and first.food == second.food
+    and first.source == second.source
+    and first.note == second.note
+    and every season: Season { first.seasons.has(season) == second.seasons.has(season) }
+}
+
+pub proof fn gists_tell_entries_apart(a: Entry, b: Entry) {
+  claim (a.gist() == b.gist()) == says_the_same(a, b)
+}
+
 pub fn in_year_order(chosen: [Season]) -> List<Season> {
   Season.all.filter(season => chosen.has(season))
 }
@@ -56,6 +70,8 @@ pub fn Entry.versions_in(self, web: FoodWeb, id: Id) -> List<Entry> {
 
 // The id to add it to `web` under, which is its own if that's free.
 pub fn Entry.free_id(self, web: FoodWeb, id: Id) -> Id {
+  claim if self is :link(_) { not web.links.has(result) } else { not web.names.has(result) }
+
   if @counterpart(web, id) is none { return id }
   var free = @version_id(id)
   while @counterpart(web, free) is not none { free.add("~") }

@@ -48,6 +48,28 @@ fn all_found(copies: [SavedCopy]) -> List<Found> {
 
 // One of a copy's entries, on the living things that its own turn out to be. It's none for a loop.
 fn carried_over(entry: Entry, theirs: FoodWeb, roster: Roster) -> Entry? {
+  // Not a letter of it changes on the way, and nor do its seasons.
+  claim if entry is :link(link) {
+    if result is some(:link(carried)) {
+      (carried.seasons, carried.source, carried.note) == (link.seasons, link.source, link.note)
+        and carried.eater == roster.identify(theirs, link.eater)
+        and carried.food == roster.identify(theirs, link.food)
+    } else {
+      result is none and roster.identify(theirs, link.eater) == roster.identify(theirs, link.food)
+    }
+  }
+
+  claim if entry is :name(name) {
+    result is some(:name(carried))
+      and (carried.text, carried.source) == (name.text, name.source)
+      and carried.subject
+        == if name.subject is :species(id) {
+          :species(roster.identify(theirs, id))
+        } else {
+          name.subject
+        }
+  }
+
   match entry {
     :link(link) => {
       (eater, food) = (roster.identify(theirs, link.eater), roster.identify(theirs, link.food))
@@ -60,16 +82,33 @@ fn carried_over(entry: Entry, theirs: FoodWeb, roster: Roster) -> Entry? {
   }
 }
 
-fn gists_of(web: FoodWeb) -> Set<Entry> { Set.of(entries_of(web).map(it => it.1.gist())) }
+fn gists_of(web: FoodWeb) -> Set<Entry> {
+  claim every _, link in web.links { result.has(Entry.link(link).gist()) }
+  claim every _, name in web.names { result.has(:name(name)) }
+
+  Set.of(entries_of(web).map(it => it.1.gist()))
+}
 
 const starters = gists_of(starter.web())
 
 pub fn is_as_starter_has_it(entry: Entry) -> Bool { starters.has(entry.gist()) }
 
 fn new_rows(ours: FoodWeb, copies: [SavedCopy], roster: Roster) -> List<Row> {
+  // Nothing that's already here is offered, and nothing is offered twice.
+  claim every row in result {
+    (every _, link in ours.links { row.entry.gist() != Entry.link(link).gist() })
+      and (every _, name in ours.names { row.entry != :name(name) })
+  }
+
+  claim every later in 0..result.size {
+    every earlier in 0..later { result[earlier].entry.gist() != result[later].entry.gist() }
+  }
+
   here = gists_of(ours)
   var rows = Map<Entry, Row>()
   for number, found in all_found(copies) {
+    invariant every key, listed in rows { key == listed.entry.gist() and not here.has(key) }
+
     saved = copies[found.from]
     entry = carried_over(found.entry, saved.web, roster) else continue
     gist = entry.gist()

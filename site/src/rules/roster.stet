@@ -19,13 +19,43 @@ pub type Roster {
 }
 
 pub fn Roster.new(ours: FoodWeb, copies: [SavedCopy]) -> Roster {
+  // None of our living things arrives again, whether by how it began or by its name.
+  claim every id, newcomer in result.newcomers {
+    every our_id, species in ours.species {
+      id != our_id and unicode.name_key(newcomer.species.name) != unicode.name_key(species.name)
+    }
+  }
+
   var roster = Roster {}
-  for id, species in ours.species { roster.enroll(id, species) }
+  for id, species in ours.species {
+    invariant roster.newcomers.is_empty()
+    invariant every done, enrolled in ours.species {
+      _rest.has(done)
+        or (roster.everyone.has(done) and roster.holders.has(unicode.name_key(enrolled.name)))
+    }
+
+    roster.enroll(id, species)
+  }
+
   for saved in copies {
-    for id, species in saved.web.species { roster.meet(id, species, saved.file) }
+    invariant roster.tells_from_newcomers(ours)
+
+    for id, species in saved.web.species {
+      invariant roster.tells_from_newcomers(ours)
+
+      roster.meet(id, species, saved.file)
+    }
   }
 
   roster
+}
+
+spec fn Roster.tells_from_newcomers(self, ours: FoodWeb) -> Bool {
+  every id, species in ours.species {
+    key = unicode.name_key(species.name)
+    @everyone.has(id) and @holders.has(key) and not @newcomers.has(id)
+      and every _, newcomer in @newcomers { unicode.name_key(newcomer.species.name) != key }
+  }
 }
 
 fn Roster.enroll(edit self, id: Id, species: Species) {

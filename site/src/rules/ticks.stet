@@ -31,6 +31,17 @@ fn is_starters(id: Id, species: Species) -> Bool {
 }
 
 pub fn Ticks.applied_to(self, offer: Offer) -> Ticked {
+  // Only what's offered is taken, and nothing that has been unticked.
+  claim every row in result.rows { offer.rows.has(row) and @rows.get(row.number) != false }
+  claim every id, species in result.species {
+    offer.roster.newcomers.get(id)?.species == species and @species.get(id) != false
+  }
+
+  // A ticked link or name has the new living things that it needs.
+  claim every row in result.rows {
+    every id in row.entry.needs() { result.species.has(id) == offer.roster.newcomers.has(id) }
+  }
+
   rows = offer.rows.filter(row => {
     (@rows.get(row.number) else starts_ticked(row))
       and row.entry.needs().all(id => @species.get(id) != false)
@@ -39,6 +50,10 @@ pub fn Ticks.applied_to(self, offer: Offer) -> Ticked {
   needed = Set.of(rows.flat_map(row => row.entry.needs()))
   var species = Map<Id, Species>()
   for id, newcomer in offer.roster.newcomers {
+    invariant every done, _ in offer.roster.newcomers {
+      _rest.has(done) or not needed.has(done) or species.has(done)
+    }
+
     is_wanted = @species.get(id) else (not is_starters(id, newcomer.species))
     if is_wanted or needed.has(id) { species[id] = newcomer.species }
   }

@@ -117,8 +117,12 @@ pub fn remove_name(id: Id) {
 
 // `seen` is the web that the list was made for. If another tab has saved since, nothing is added.
 pub fn add_from_copies(ticked: Ticked, seen: FoodWeb) {
-  @store.read_again()
   change(it => {
+    claim if succeeds { identical(old it, seen) }
+    claim every id, kept in old it.species { it.species.get(id) == kept }
+    claim every id, kept in old it.links { it.links.get(id) == kept }
+    claim every id, kept in old it.names { it.names.get(id) == kept }
+
     if not it.is_identical(seen) { fail ChangedMeanwhile {} }
     adding.add(edit it, Ticked { ..ticked, species: spots.placed(it, ticked.species) })
   })
