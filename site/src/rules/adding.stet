@@ -35,6 +35,8 @@ pub fn add(edit web: FoodWeb, ticked: Ticked) {
   for id, species in ticked.species { web.put_species(id, species) }
   for done, row in ticked.rows {
     invariant web.links.values() == (old web.links).values() + links_in(ticked.rows[..done])
+
+    // The prover can find this one by itself, but a reader would miss it.
     invariant web.names.values() == (old web.names).values() + names_in(ticked.rows[..done])
 
     id = row.entry.free_id(web, row.id)

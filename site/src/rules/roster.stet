@@ -53,7 +53,9 @@ pub fn Roster.new(ours: FoodWeb, copies: [SavedCopy]) -> Roster {
 spec fn Roster.tells_from_newcomers(self, ours: FoodWeb) -> Bool {
   every id, species in ours.species {
     key = unicode.name_key(species.name)
-    @everyone.has(id) and @holders.has(key) and not @newcomers.has(id)
+    @everyone.has(id)
+      and @holders.has(key)
+      and not @newcomers.has(id)
       and every _, newcomer in @newcomers { unicode.name_key(newcomer.species.name) != key }
   }
 }
