@@ -61,11 +61,12 @@ pub fn Ticks.applied_to(self, offer: Offer) -> Ticked {
   Ticked { species, rows }
 }
 
-// Its living things are ticked either way: a row that's being unticked had them ticked already.
+// Its living things are ticked either way: a row that's being unticked had them ticked already. One
+// that another tab has added meanwhile has no box any more.
 pub fn Ticks.set_row(edit self, offer: Offer, row: Row, is_ticked: Bool) {
   @rows[row.number] = is_ticked
   for id in row.entry.needs() {
-    if offer.roster.newcomers.has(id) { @species[id] = true }
+    if offer.roster.newcomers.has(id) { @species[id] = true } else { @species.swap_remove(id) }
   }
 }
 

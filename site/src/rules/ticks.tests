@@ -70,3 +70,13 @@ test "a copy's correction is unticked if we make our own while the list is open"
   later = Offer(starter_after(it => correct_name(edit it, "seal", "nattik")), copies)
   expect ids(Ticks(Offer(starter.web(), copies)), later).1 == []
 }
+
+test "a link can be ticked after another tab has added the living thing that we had unticked" {
+  copies = as_copies([starter_after(it => it.put_link("1", in_winter("wolf", "fox", "Ataata")))])
+  (offer, later) = (Offer(without_wolves(), copies), Offer(starter.web(), copies))
+  var ticks = Ticks(offer)
+  ticks.set_species(offer, "wolf", false)
+  expect ids(ticks, later) == ([], [])
+  ticks.set_row(later, later.rows[0], true)
+  expect ids(ticks, later) == ([], ["1"])
+}
