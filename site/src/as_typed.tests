@@ -28,6 +28,22 @@ test "a living thing's local name is as typed in the picture, on its card and in
   expect places(tab, ".thanks b", source) == 1
 }
 
+test "a local name is as typed in every part of an answer" {
+  tab = open_in("Summer")
+  tab.click("Copepods")
+  add_name(tab, name, source)
+  ask(tab, "Arctic cod", "Algae")
+  tab.click("Use local names")
+  expect places(tab, ".disagreement b", name) == 1 and places(tab, ".stop b", name) == 2
+  expect places(tab, ".reason p", name) == 4 and places(tab, ".doubt", name) == 2
+  tab.type("Who is affected", "Copepods")
+  expect places(tab, ".verdict p", name) == 1
+  tab.type("Who is affected", "Ringed seals")
+  tab.click(css(".alternatives button", showing: name))
+  tab.click("Explore")
+  expect places(tab, ".route-line", name) == 1
+}
+
 test "a season's local name is as typed on its button, in the side panel and in the notebook" {
   tab = open_in("Winter")
   add_name(tab, name, source)

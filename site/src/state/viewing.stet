@@ -3,6 +3,7 @@ import locale
 import ../rules/answers { Answer, Change, Question, Shift, answer }
 import ../rules/feeding
 import ../rules/food_web { Id }
+import ../rules/naming
 import ../rules/seasons { Season }
 import ../rules/trail { Trail }
 import ./classroom
@@ -15,6 +16,7 @@ pub table Screen | label: Str {
 
 pub var screen = Screen.explore
 pub var season = season_today()
+pub var uses_local_names = false
 var walked = Trail.empty()
 var is_centered = false
 
@@ -32,6 +34,15 @@ pub live question = @trail.change().map(change => Question { change, season: @se
 
 pub live answers = @question.map(it => answer(classroom.web, it)) else Map<Id, Answer>()
 
+// What an answer calls each living thing. The rest of the page has their own names.
+pub live names = if @uses_local_names {
+  naming.local_names(classroom.web)
+} else {
+  naming.own_names(classroom.web)
+}
+
+pub fn name_in_answer(id: Id) -> Text { @names.get(id)?.text else "" }
+
 pub fn is_uncertain(id: Id) -> Bool { @answers.get(id)?.verdict() == :uncertain }
 
 fn season_today() -> Season {
@@ -40,6 +51,8 @@ fn season_today() -> Season {
 }
 
 pub fn choose_season(chosen: Season) { @season = chosen }
+
+pub fn use_local_names(is_ticked: Bool) { @uses_local_names = is_ticked }
 
 pub fn show(chosen: Screen) { @screen = chosen }
 

@@ -13,6 +13,8 @@ h2, h3, p { margin: 0 }
   select[aria-label="Fewer or more"] { flex: none; width: auto }
 }
 
+.use-local-names { justify-self: start }
+
 .verdict {
   --mark-size: 2.6rem;
   display: flex;

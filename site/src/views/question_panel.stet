@@ -12,6 +12,14 @@ import ./verdicts { VerdictMark }
 pub view QuestionPanel() {
   <article class="what-if">
     <QuestionForm/>
+    <label class="use-local-names">
+      <input
+        type="checkbox"
+        checked={viewing.uses_local_names}
+        on.change={viewing.use_local_names(checked)}
+      />
+      "Use local names"
+    </label>
     if viewing.trail.target() is some(target) {
       <VerdictCard target={target}/>
       <RouteCards/>
@@ -65,7 +73,7 @@ pub view VerdictCard(target: Id) {
     <VerdictMark verdict={answer.verdict()}/>
     <div>
       <h2>{wording.verdict_label(answer.verdict())}</h2>
-      <p class="typed">{wording.summary(answer, classroom.name_of(target))}</p>
+      <p class="typed">{wording.summary(answer, viewing.name_in_answer(target))}</p>
     </div>
   </div>
 }

@@ -7,7 +7,7 @@ import ../rules/wording
 import ../state/classroom
 import ../state/comparing
 import ../state/viewing
-import ./portrait { NameOf, PortraitOf }
+import ./portrait { PortraitOf }
 import ./verdicts { ShiftMark, tone_of }
 
 pub view RouteCards() {
@@ -21,8 +21,8 @@ pub view RouteCards() {
 
   if @disagreement is some(found) {
     <p class="disagreement">
-      "These two routes part at " <NameOf id={found.parts_at}/>
-      " and first push opposite ways at " <NameOf id={found.clashes_at}/>
+      "These two routes part at " <b class="typed">{viewing.name_in_answer(found.parts_at)}</b>
+      " and first push opposite ways at " <b class="typed">{viewing.name_in_answer(found.clashes_at)}</b>
       ". The web can't say which is stronger. Who might have seen what happens?"
     </p>
   }
@@ -54,7 +54,7 @@ fn line_of_stops(route: Route) -> Text {
 }
 
 fn stop_label(id: Id, shift: Shift) -> Text {
-  "{wording.shift_label(shift)} {classroom.name_of(id)}"
+  "{wording.shift_label(shift)} {viewing.name_in_answer(id)}"
 }
 
 view Explanation(route: Route, clash: Id?) {
@@ -69,7 +69,7 @@ view Explanation(route: Route, clash: Id?) {
         <Stop id={step.to} shift={shift} is_clash={step.to == clash}/>
         if index < route.size - 1 and viewing.is_uncertain(step.to) {
           <small class="doubt typed" data-tone="uncertain">
-            "{classroom.name_of(step.to)} are themselves uncertain."
+            "{viewing.name_in_answer(step.to)} are themselves uncertain."
           </small>
         }
       </li>
@@ -95,8 +95,8 @@ view Reason(step: Step, shift: Shift) {
       {wording.reason(
         step.way,
         shift,
-        classroom.name_of(@pair.eater),
-        classroom.name_of(@pair.food),
+        viewing.name_in_answer(@pair.eater),
+        viewing.name_in_answer(@pair.food),
       )}
     </p>
     for source in @sources {
@@ -127,8 +127,8 @@ view Alternatives(toward: Shift, shown: Route) {
 // meals.
 fn label_among(offered: [Route], route: Route) -> Text {
   stops = route.map(step => step.from)
-  through = wording.way_through(stops[1..].map(id => classroom.name_of(id)))
+  through = wording.way_through(stops[1..].map(id => viewing.name_in_answer(id)))
   if offered.count(other => other.map(step => step.from) == stops) == 1 { return through }
-  meals = route.map(step => (classroom.name_of(step.eater()), classroom.name_of(step.food())))
+  meals = route.map(step => (viewing.name_in_answer(step.eater()), viewing.name_in_answer(step.food())))
   "{through}, where {wording.meals_on_the_way(meals)}"
 }
