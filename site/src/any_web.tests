@@ -91,8 +91,9 @@ fn expect_route(tab: BrowserTab, tone: Str, walks: [Walk], uncertain: [Animal]) 
   })
 
   between = shown[1..shown.size - 1].filter_map(stop => Animal.from_name(stop.cut(' ').1 else ""))
+  doubted = between.filter(it => uncertain.has(it))
   expect tab.texts(css(".route[data-tone={tone}] .doubt"))
-    == between.filter(it => uncertain.has(it)).map(it => "{it.name} are themselves uncertain.")
+    == doubted.map(it => "{it.name.upper_ascii()} are themselves uncertain.")
 }
 
 fn expect_answer(tab: BrowserTab, season: Season, walks: [Walk], target: Animal) {

@@ -1,6 +1,6 @@
 // Reads answers back with "Use local names" ticked, across all the views.
 import test_tabs { BrowserTab, css }
-import ./steps { add_name, ask, open_in, trail, verdict }
+import ./steps { add_link, add_name, add_species, ask, open_in, tokens, trail, verdict }
 
 with test_tabs
 
@@ -128,4 +128,31 @@ test "two that share a local name are told apart by their own" {
   tab.click("Winter")
   tab.type("Who is affected", "Ringed seals")
   expect stops(tab) == ["Fewer Iqaluk (Arctic cod)", "Fewer ᓇᑦᑎᖅ nattiq"]
+}
+
+test "a living thing's own name gets a capital to begin a sentence, and nowhere else" {
+  tab = open_in("Winter")
+  add_species(tab, "ravens")
+  add_link(tab, "ravens", "Lemmings", ["Winter"], "Anaana")
+  ask(tab, "Lemmings", "ravens")
+  for food in ["Lemmings", "ᐊᕕᙵᖅ avinngaq"] {
+    expect reasons(tab) == ["Ravens eat {food}, so they would have less food."]
+    expect stops(tab) == ["Fewer {food}", "Fewer ravens"] and tokens(tab).has("ravens")
+    tab.click(tick_box)
+  }
+
+  tab.click("Notebook")
+  expect tab.has_text(css("main"), "ravens") and not tab.has_text(css("main"), "Ravens")
+}
+
+test "a local name keeps its small letter, and its sentences begin another way" {
+  tab = open_in("Summer")
+  give_name(tab, "Amphipods", "kinguk")
+  ask(tab, "Arctic cod", "Copepods")
+  tab.click(tick_box)
+  expect reasons(tab)[..2] == [
+    "ᐆᒐᖅ uugaq eat kinguk, so fewer kinguk would get eaten.",
+    "Here, kinguk eat Copepods, so more Copepods would get eaten.",
+  ]
+  expect tab.texts(css(".doubt")) == ["Here, kinguk are themselves uncertain."]
 }

@@ -1,5 +1,8 @@
-// The sentences that explain an answer. A name is only ever put in whole, as it was typed.
+// The sentences that explain an answer. A name is only ever put in whole, and as it was typed,
+// except that a living thing's own name gets a capital to begin a sentence.
+import unicode
 import ./answers { Answer, Shift, Verdict }
+import ./naming { Called }
 import ./routes { Way }
 
 pub table shift_label(shift: Shift) -> Str {
@@ -36,7 +39,7 @@ fn agreeing(count: Int) -> Text {
 fn leading(count: Int) -> Text { count.with_noun("route leads", "routes lead") }
 
 // Explains why crossing one link leads to `shift` at its far end.
-pub fn reason(way: Way, shift: Shift, eater: Str, food: Str) -> Text {
+pub fn reason(way: Way, shift: Shift, eater: Called, food: Str) -> Text {
   effect = match (way, shift) {
     (:to_eater, :fewer) => "they would have less food"
     (:to_eater, :more) => "they would have more food"
@@ -44,7 +47,32 @@ pub fn reason(way: Way, shift: Shift, eater: Str, food: Str) -> Text {
     (:to_food, :more) => "fewer {food} would get eaten"
   }
 
-  "{eater} eat {food}, so {effect}."
+  sentence(eater, "eat {food}, so {effect}.")
+}
+
+pub fn doubt(stop: Called) -> Text { sentence(stop, "are themselves uncertain.") }
+
+// A local name is kept as it was typed, so one that begins with a small letter has a word put
+// before it. So does a name whose first letter has no capital, such as ĸ.
+fn sentence(subject: Called, rest: Str) -> Text {
+  name = if subject.is_local { subject.text } else { capitalized(subject.text) }
+  plain = "{name} {rest}"
+  if begins_small(plain) { "Here, {plain}" } else { plain }
+}
+
+// Splits off any spaces or punctuation that come before the first letter or digit.
+fn at_first_letter(text: Str) -> (Str, Str) {
+  unicode.split_prefix_where(text, c => not unicode.is_letter(c) and not unicode.is_digit(c))
+}
+
+fn begins_small(text: Str) -> Bool {
+  at_first_letter(text).1.chars.list().first() is some(first) and unicode.is_lower(first)
+}
+
+fn capitalized(name: Str) -> Text {
+  (before, letters) = at_first_letter(name)
+  first = letters.chars.list().first() else return name
+  "{before}{unicode.title_char(first)}{letters["{first}".size..]}"
 }
 
 // Names a route by the living things between its ends.

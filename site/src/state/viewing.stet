@@ -3,7 +3,7 @@ import locale
 import ../rules/answers { Answer, Change, Question, Shift, answer }
 import ../rules/feeding
 import ../rules/food_web { Id }
-import ../rules/naming
+import ../rules/naming { Called }
 import ../rules/seasons { Season }
 import ../rules/trail { Trail }
 import ./classroom
@@ -41,7 +41,8 @@ pub live names = if @uses_local_names {
   naming.own_names(classroom.web)
 }
 
-pub fn name_in_answer(id: Id) -> Text { @names.get(id)?.text else "" }
+// A living thing that has just been removed has no name, as in classroom.name_of.
+pub fn called(id: Id) -> Called { @names.get(id) else Called { text: "", is_local: false } }
 
 pub fn is_uncertain(id: Id) -> Bool { @answers.get(id)?.verdict() == :uncertain }
 

@@ -73,7 +73,7 @@ pub view VerdictCard(target: Id) {
     <VerdictMark verdict={answer.verdict()}/>
     <div>
       <h2>{wording.verdict_label(answer.verdict())}</h2>
-      <p class="typed">{wording.summary(answer, viewing.name_in_answer(target))}</p>
+      <p class="typed">{wording.summary(answer, viewing.called(target).text)}</p>
     </div>
   </div>
 }

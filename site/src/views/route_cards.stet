@@ -21,8 +21,8 @@ pub view RouteCards() {
 
   if @disagreement is some(found) {
     <p class="disagreement">
-      "These two routes part at " <b class="typed">{viewing.name_in_answer(found.parts_at)}</b>
-      " and first push opposite ways at " <b class="typed">{viewing.name_in_answer(found.clashes_at)}</b>
+      "These two routes part at " <b class="typed">{viewing.called(found.parts_at).text}</b>
+      " and first push opposite ways at " <b class="typed">{viewing.called(found.clashes_at).text}</b>
       ". The web can't say which is stronger. Who might have seen what happens?"
     </p>
   }
@@ -54,7 +54,7 @@ fn line_of_stops(route: Route) -> Text {
 }
 
 fn stop_label(id: Id, shift: Shift) -> Text {
-  "{wording.shift_label(shift)} {viewing.name_in_answer(id)}"
+  "{wording.shift_label(shift)} {viewing.called(id).text}"
 }
 
 view Explanation(route: Route, clash: Id?) {
@@ -69,7 +69,7 @@ view Explanation(route: Route, clash: Id?) {
         <Stop id={step.to} shift={shift} is_clash={step.to == clash}/>
         if index < route.size - 1 and viewing.is_uncertain(step.to) {
           <small class="doubt typed" data-tone="uncertain">
-            "{viewing.name_in_answer(step.to)} are themselves uncertain."
+            {wording.doubt(viewing.called(step.to))}
           </small>
         }
       </li>
@@ -95,8 +95,8 @@ view Reason(step: Step, shift: Shift) {
       {wording.reason(
         step.way,
         shift,
-        viewing.name_in_answer(@pair.eater),
-        viewing.name_in_answer(@pair.food),
+        viewing.called(@pair.eater),
+        viewing.called(@pair.food).text,
       )}
     </p>
     for source in @sources {
@@ -127,8 +127,8 @@ view Alternatives(toward: Shift, shown: Route) {
 // meals.
 fn label_among(offered: [Route], route: Route) -> Text {
   stops = route.map(step => step.from)
-  through = wording.way_through(stops[1..].map(id => viewing.name_in_answer(id)))
+  through = wording.way_through(stops[1..].map(id => viewing.called(id).text))
   if offered.count(other => other.map(step => step.from) == stops) == 1 { return through }
-  meals = route.map(step => (viewing.name_in_answer(step.eater()), viewing.name_in_answer(step.food())))
+  meals = route.map(step => (viewing.called(step.eater()).text, viewing.called(step.food()).text))
   "{through}, where {wording.meals_on_the_way(meals)}"
 }
