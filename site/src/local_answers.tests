@@ -130,6 +130,19 @@ test "two that share a local name are told apart by their own" {
   expect stops(tab) == ["Fewer Iqaluk (Arctic cod)", "Fewer ᓇᑦᑎᖅ nattiq"]
 }
 
+test "routes through two that share a local name aren't offered in the same words" {
+  (name, expected) = each(
+    ("Uumajut", ["Directly", "Through Uumajut (Ringed seals)", "Through Uumajut (Copepods)"]),
+    ("Uumajut ", ["1. Directly", "2. Through Uumajut", "3. Through Uumajut"]),
+  )
+  tab = open_in("Summer")
+  give_name(tab, "Ringed seals", "Uumajut")
+  give_name(tab, "Copepods", name)
+  ask(tab, "Arctic cod", "Amphipods")
+  tab.click(tick_box)
+  expect tab.texts(css("[data-tone=rise] .alternatives button")) == expected.map(it => Text(it))
+}
+
 test "a living thing's own name gets a capital to begin a sentence, and nowhere else" {
   tab = open_in("Winter")
   add_species(tab, "ravens")

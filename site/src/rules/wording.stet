@@ -84,3 +84,20 @@ pub fn way_through(names: [Text]) -> Text {
 pub fn meals_on_the_way(meals: [(Text, Text)]) -> Text {
   meals.map(((eater, food)) => "{eater} eat {food}").join(" and ")
 }
+
+// Numbers the choices between routes if any two read alike. Names can differ by just a space, hold
+// words such as ", then", or be the same in a hand-edited file.
+pub fn told_apart(choices: [Text]) -> List<Text> {
+  if Set.of(choices.map(it => as_read(it))).size == choices.size { return choices }
+  List.filled_by(choices.size, i => "{i + 1}. {choices[i]}")
+}
+
+// Leaves out what a reader can't see.
+fn as_read(text: Str) -> Text {
+  var seen = ""
+  for c in text.chars {
+    if not c.is_space() and not unicode.is_default_ignorable(c) { seen.push_char(c) }
+  }
+
+  unicode.nfc(seen)
+}

@@ -43,3 +43,11 @@ test "whatever a local name is, it's whole in a sentence that has no small first
   expect not unicode.is_lower(said.chars.list()[0])
   if is_local { expect said.contains(text) }
 }
+
+test "choices are only numbered if two of them read alike" {
+  distinct: List<Text> = ["Directly", "Through Iqaluk", "Through iqaluk"]
+  expect told_apart(distinct) == distinct
+  twin = each("Through Élan", "Through  Élan ", "Through \u{200b}Élan", "Through E\u{301}lan")
+  expect told_apart(["Directly", "Through Élan", twin])
+    == ["1. Directly", "2. Through Élan", "3. {twin}"]
+}

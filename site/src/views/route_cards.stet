@@ -107,6 +107,7 @@ view Reason(step: Step, shift: Shift) {
 
 view Alternatives(toward: Shift, shown: Route) {
   live offered = comparing.routes_toward(toward)
+  live labels = wording.told_apart(@offered.map(route => label_among(@offered, route)))
 
   if @offered.size < 2 { return }
   <div class="alternatives" role="group" aria-label="Routes to {toward.name}">
@@ -117,7 +118,7 @@ view Alternatives(toward: Shift, shown: Route) {
         aria-pressed={route == shown}
         on.click={comparing.choose(toward, route)}
       >
-        {label_among(@offered, route)}
+        {@labels[index]}
       </button>
     }
   </div>
