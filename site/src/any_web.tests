@@ -5,7 +5,7 @@ import random
 import test_tabs { BrowserTab, css, open_tab }
 import ./rules/answers { Shift, Verdict }
 import ./rules/seasons { Season }
-import ./rules/small_webs { web_of }
+import ./rules/small_webs { name_for, web_of }
 import ./rules/web_file
 import ./steps { mark_in }
 
@@ -30,12 +30,16 @@ fn tellings_from(seed: Int) -> List<Told> {
 }
 
 // Everyone eats moss in spring, which puts all five in the web and shouldn't show in other seasons.
-fn save_from_another_tab(tab: BrowserTab, tellings: [Told]) {
+fn save_from_another_tab(tab: BrowserTab, tellings: [Told], names: [(Animal, Text)] = []) {
   told = tellings.map(it => {
     (it.eater.name, it.food.name, if it.is_in_summer { Season.summer } else { Season.winter })
   })
 
-  web = web_of(Animal.all.map(it => (it.name, "moss", Season.spring)) + told)
+  var web = web_of(Animal.all.map(it => (it.name, "moss", Season.spring)) + told)
+  for index, (animal, text) in names {
+    web.put_name("{index}", name_for(animal.name, text, "Anaana"))
+  }
+
   tab.store(:unsent, "food-web", web_file.to_text(web))
 }
 
@@ -150,6 +154,84 @@ test "the arrows, marks and routes are those of the chosen season and shift" {
   }
 
   expect met == Set.of(Verdict.all)
+}
+
+// So few names are often shared, and two of them are living things' own.
+const local_names: List<Text> = ["ᐃᖃᓗᒃ", "Iqaluk", "iqaluk", "b", "moss"]
+
+fn names_from(seed: Int) -> List<(Animal, Text)> {
+  var rng = random.new(u64(seed)), names = List<(Animal, Text)>()
+  for _ in 0..2 + rng.below(6) {
+    names.push((Animal.all[rng.below(5)], local_names[rng.below(5)]))
+  }
+
+  names
+}
+
+fn newest(names: [(Animal, Text)], animal: Animal) -> Text? {
+  names.last_where(it => it.0 == animal)?.1
+}
+
+fn local_call(names: [(Animal, Text)], animal: Animal) -> Text {
+  local = newest(names, animal) else return animal.name
+  others = Animal.all.filter(it => it != animal).map(it => newest(names, it) else Text(it.name))
+  if local == "moss" or others.has(local) { "{local} ({animal.name})" } else { local }
+}
+
+// Puts the local names into one line of an unticked answer, in which each name is one letter.
+fn in_local_names(line: Str, names: [(Animal, Text)]) -> Text {
+  if line.cut_text(" There may be a link") is (named, some(rest)) {
+    return "{in_local_names(named, names)} There may be a link{rest}"
+  }
+
+  words = line.split(' ').list().map(word => {
+    letter = word.replace(",", "").replace(".", "")
+    animal = Animal.from_name(letter.lower_ascii()) else return Text(word)
+    if newest(names, animal) is none { return Text(word) }
+    local_call(names, animal) + word[1..]
+  })
+
+  said = words.join(" ")
+  if said[0] is 'a'..='z' { "Here, {said}" } else { said }
+}
+
+const worded = ".verdict p, .stop b, .reason p, .doubt, .alternatives button"
+
+// All that the tick box has to leave alone.
+fn apart_from_words(tab: BrowserTab) -> (List<Text>, List<Int>, Text?) {
+  marked = Verdict.all.map(it => ".mark[data-tone={it.name}]")
+  lit = Animal.all.flat_map(it => [
+    "[data-food={it.name}] .travel",
+    "[data-eater={it.name}] .travel",
+  ])
+  (
+    tab.texts(css(".picture, .question, .verdict h2, .route h3, .source")),
+    (marked + lit + [".clash"]).map(it => tab.count(css(it))),
+    tab.stored(:unsent, "food-web"),
+  )
+}
+
+test "ticking 'Use local names' changes each name in an answer, and nothing else" {
+  set_time_limit(120s)
+  batch = each(1, 2)
+  tab = open_tab("/")
+  tab.click("Summer")
+  tab.click("What if?")
+  for round in 0..8 {
+    names = names_from(10 * batch + round)
+    save_from_another_tab(tab, tellings_from(100 * batch + round), names: names)
+    tab.type("What changes", "a")
+    for target in [Animal.b, :c, :d, :e] {
+      tab.type("Who is affected", target.name)
+      (rest, lines) = (apart_from_words(tab), tab.texts(css(worded)))
+      parting = tab.texts(css(".disagreement b")).filter_map(it => Animal.from_name(it))
+      tab.click("Use local names")
+      expect apart_from_words(tab) == rest
+      expect tab.texts(css(worded)) == lines.map(line => in_local_names(line, names))
+      expect tab.texts(css(".disagreement b")) == parting.map(it => local_call(names, it))
+      tab.click("Use local names")
+    }
+  }
 }
 
 test "a center has the food and the predators of the chosen season" {
