@@ -12,12 +12,13 @@
   animation: appear 0.5s;
   transition: left 0.5s, top 0.5s, scale 0.5s;
 
-  &:hover, &:focus-visible { --rim: #ffd966; z-index: 1 }
+  &.lit { z-index: 1 }
+  &:hover, &:focus-visible { --rim: #ffd966; z-index: 2 }
 
   /* Two tones, so that one of them shows on any scenery. */
   &:focus-visible { --rim-width: 10; outline: calc(3 * var(--unit)) solid var(--ink); outline-offset: calc(2 * var(--unit)) }
 
-  &.carried { z-index: 2; cursor: grabbing; transition: none }
+  &.carried { z-index: 3; cursor: grabbing; transition: none }
   &.here { --rim: #ffd966; --rim-width: 6 }
 
   /* The portrait fades, but the label only turns gray, so that it can be read on any scenery. */

@@ -14,8 +14,8 @@ const zoom_keys: List<Text> = ["+", "=", "-", "0"]
 // `on.reach` hears of the focus coming to it, and of each key that may move it or the picture.
 pub view SpeciesToken(id: Id, token: Token, frame: Frame, on.reach) {
   live verdict = viewing.answers.get(id)?.verdict() else :no_route
-  live is_off_route = not comparing.lit_steps.is_empty()
-    and comparing.lit_steps.all(((step, _)) => step.from != id and step.to != id)
+  live is_on_route = comparing.lit_steps.any(((step, _)) => step.from == id or step.to == id)
+  live is_off_route = not comparing.lit_steps.is_empty() and not @is_on_route
 
   species = classroom.web.species.get(id) else return
 
@@ -23,6 +23,7 @@ pub view SpeciesToken(id: Id, token: Token, frame: Frame, on.reach) {
     id="token-{id}"
     class="plain token"
     class.resting={id != viewing.center and not viewing.pairs.keys().any(pair => pair.involves(id))}
+    class.lit={@is_on_route}
     class.faint={@is_off_route}
     class.carried={dragging.carried?.0 == id}
     class.here={viewing.screen == :what_if and id == viewing.trail.target()}
