@@ -76,6 +76,8 @@ test "each screen fits a phone, even with a very long name" {
   ask(tab, "Arctic cod", "Seals".repeat(12))
   expect not tab.overflows_horizontally(css("html"))
     and not tab.overflows_horizontally(css("aside"))
+  tab.click("Use local names")
+  expect not tab.overflows_horizontally(css("html, aside, .route, .stop, .verdict"))
   tab.click("Notebook")
   expect not tab.overflows_horizontally(css("html"))
 }

@@ -7,25 +7,69 @@ pub data Called { text: Text, is_local: Bool }
 pub type Names = Map<Id, Called>
 
 pub fn own_names(web: FoodWeb) -> Names {
+  claim every id, species in web.species {
+    result.get(id) == Called { text: species.name, is_local: false }
+  }
+
   Map.of(web.species.keys(), id => (id, Called { text: web.species[id].name, is_local: false }))
 }
 
 // Each has the local name that the picture has for it, or else its own. A local name that another
 // would be called too is followed by its own, in brackets.
 pub fn local_names(web: FoodWeb) -> Names {
+  claim every id, species in web.species {
+    result.get(id) is some(called) and match web.newest_name(:species(id)) {
+      some(local) =>
+        called.is_local and (called.text == local or called.text == "{local} ({species.name})")
+      none => not called.is_local and called.text == species.name
+    }
+  }
+
+  // A local name that stands alone can't be taken for anybody else.
+  claim every id, called in result {
+    if web.newest_name(:species(id)) == called.text {
+      every other, theirs in result { other == id or theirs.text != called.text }
+    }
+  }
+
+  // Brackets only come where another has that name, before or after its own brackets.
+  claim every id, called in result {
+    if web.newest_name(:species(id)) is some(local) and called.text != local {
+      any other, species in web.species {
+        other != id
+          and ((web.newest_name(:species(other)) else species.name) == local
+            or result[other].text == local)
+      }
+    }
+  }
+
   plain = Map.of(web.species.keys(), id => (id, plain_name(web, id)))
   var names = copy plain
 
   // A name with its brackets can in turn be the same as somebody's local name.
   loop {
+    invariant every id, called in names { called == plain[id] or has_namesake(plain, names, id) }
+
     clashing = names.keys().filter(id => {
       plain[id].is_local and names[id] == plain[id] and is_shared(names, id)
     })
 
     if clashing.is_empty() { return names }
+    spec before = names
     for id in clashing {
+      invariant every other, called in before { clashing.has(other) or names.get(other) == called }
+
       names[id] = Called { text: "{plain[id].text} ({web.species[id].name})", is_local: true }
     }
+
+    prove every id, called in before { called == plain[id] or names.get(id) == called }
+    prove every id, called in names { called == plain[id] or has_namesake(plain, before, id) }
+  }
+}
+
+spec fn has_namesake(plain: Names, names: Names, id: Id) -> Bool {
+  any other, called in plain {
+    other != id and (called.text == plain[id].text or names.get(other)?.text == plain[id].text)
   }
 }
 

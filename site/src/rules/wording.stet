@@ -55,6 +55,12 @@ pub fn doubt(stop: Called) -> Text { sentence(stop, "are themselves uncertain.")
 // A local name is kept as it was typed, so one that begins with a small letter has a word put
 // before it. So does a name whose first letter has no capital, such as ĸ.
 fn sentence(subject: Called, rest: Str) -> Text {
+  claim not begins_small(result)
+  claim not unicode.is_lower(result.chars.list()[0])
+  claim if subject.is_local {
+    result == "{subject.text} {rest}" or result == "Here, {subject.text} {rest}"
+  }
+
   name = if subject.is_local { subject.text } else { capitalized(subject.text) }
   plain = "{name} {rest}"
   if begins_small(plain) { "Here, {plain}" } else { plain }
@@ -62,7 +68,9 @@ fn sentence(subject: Called, rest: Str) -> Text {
 
 // Splits off any spaces or punctuation that come before the first letter or digit.
 fn at_first_letter(text: Str) -> (Str, Str) {
-  unicode.split_prefix_where(text, c => not unicode.is_letter(c) and not unicode.is_digit(c))
+  unicode.split_prefix_where(text, c => {
+    not (unicode.is_letter(c) or unicode.is_lower(c) or unicode.is_digit(c))
+  })
 }
 
 fn begins_small(text: Str) -> Bool {
@@ -88,6 +96,9 @@ pub fn meals_on_the_way(meals: [(Text, Text)]) -> Text {
 // Numbers the choices between routes if any two read alike. Names can differ by just a space, hold
 // words such as ", then", or be the same in a hand-edited file.
 pub fn told_apart(choices: [Text]) -> List<Text> {
+  claim result.size == choices.size and result.all_distinct(it => it)
+  claim every i in 0..choices.size { result[i].ends_with(choices[i]) }
+
   if Set.of(choices.map(it => as_read(it))).size == choices.size { return choices }
   List.filled_by(choices.size, i => "{i + 1}. {choices[i]}")
 }

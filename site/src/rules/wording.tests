@@ -25,6 +25,7 @@ test "a word goes before a small letter that can't be made a capital" {
     (" 'natsiq'", true),
     ("iqaluk (Arctic cod)", true),
     ("ĸupanuat", false),
+    ("ⓐᓇᑦᑎᖅ", true),
     ("\u{200b}", false),
   )
   expect opening(name, is_local) == "Here, {name}"

@@ -22,7 +22,8 @@ pub view RouteCards() {
   if @disagreement is some(found) {
     <p class="disagreement">
       "These two routes part at " <b class="typed">{viewing.called(found.parts_at).text}</b>
-      " and first push opposite ways at " <b class="typed">{viewing.called(found.clashes_at).text}</b>
+      " and first push opposite ways at "
+      <b class="typed">{viewing.called(found.clashes_at).text}</b>
       ". The web can't say which is stronger. Who might have seen what happens?"
     </p>
   }
