@@ -61,3 +61,45 @@ I saw each of these. They look deliberate, or README.md names the gap.
 - The notebook: sources with commas and other punctuation in its filters. It printed all of 625 links.
 - Size: with 100 living things and 2,000 links, a question, a season or an arrow press took under a
   second. With 300 and 5,000, a season or an arrow press took about 3.5 seconds.
+
+## 2027-01-09, a second review, of 158bb4b
+
+I read the code, and drove the built page in Chromium where the review above hadn't. I found no new
+bug. The code hasn't changed since that review, so its two bugs are still open.
+
+### For the owner to decide
+
+I saw each of these, and none breaks a rule in README.md. The first two could hurt most.
+
+- **A laptop's first copy wins over its later ones.** Every copy is saved as who-eats-whom.json, and
+  a browser calls the next one "who-eats-whom (1).json", which Add from copies reads first. Say the
+  first has a new name for the seals, "natsik", and the second has corrected it to "natsiq". Add from
+  both at once. Both start ticked, nothing says that they're versions of one name, and the picture
+  ends up with "natsik". A link that was corrected between the copies arrives twice, in either order.
+  With Winter taken off Wolves eat Lemmings, fewer Wolves is still Likely to rise for them in winter,
+  where the second copy alone gives No short route. Unlike bug 1 above, neither version is ours yet.
+- **Opening the same copy twice loses the kept web.** Open a pupil's copy, and the term's work is
+  kept. Reload, and open that copy again. Nothing on the screen changes, but the kept web is now that
+  same copy, and there's nothing to undo. The question does say that only the last web is kept.
+- **Searching the notebook for a season misses the links that are "All year".** On the starter,
+  "summer" finds 11 of summer's 21 links, and Ringed seals eat Arctic cod isn't among them.
+- **A double space makes a twin.** The form takes "Arctic", two spaces and "cod" as a new name. The
+  lists in the link form and the question then have "Arctic cod" twice, with no way to tell which.
+- **Arrow keys can drop whom a question is about.** With fewer Arctic cod for Arctic foxes, press Down
+  twice on Arctic cod. That passes through the foxes, and gives fewer Belugas for everyone.
+- **On a phone, a center's food can cover its caption.** At 390 wide, with eleven foods below the
+  center, the third row lies over "What they eat in summer".
+
+### Tried, with nothing found
+
+- The question as the web changes under it: 780 random steps, with renaming, removing, new links,
+  Undo, Redo and the trail. The lists, marks and verdicts agreed with a separate search each time.
+- Storage: killing the browser just after a save or a replacement, a clock set back a year, storage
+  that's blocked, a frozen tab, and coming back to a tab by Back.
+- Typing: syllabics through an input method, edits in mid-word, markup and control characters, Enter
+  with the pointer over a suggested source, and Escape five times. Double clicks on Remove and Save.
+- Adding from copies: dropping a picture and a folder among them. Thirty copies with 3,000 new
+  entries were listed in 1.5 seconds, and added in about one.
+- Looks: dragging while zoomed in and by touch, a class's web of 34 living things, dark mode, and PDFs
+  of an answer and of a notebook with a long note. The browser in Inuktitut, French and Arabic, and
+  the season on the last evening of February in Iqaluit.
