@@ -1,6 +1,7 @@
 import test_tabs { BrowserTab, css }
 import ../rules/food_web { Link, LocalName }
-import ../steps { add_name, add_species, choose, open_file, open_in, tokens }
+import ../rules/small_webs { add_bird, starter_after }
+import ../steps { add_link, add_name, add_species, choose, has_arrow, open_file, open_in, tokens }
 
 with test_tabs
 
@@ -174,4 +175,28 @@ test "a web that there was no room for isn't offered, and the starter needs no r
   replace_by(tab, "Go back to the starter")
   tab.click("Replace anyway")
   expect not is_offered(tab)
+}
+
+fn open_copy(tab: BrowserTab, web: FoodWeb) {
+  open_file(tab, web_file.to_text(web).bytes)
+  tab.click("Replace")
+}
+
+test "opening the same copy again leaves the kept web alone, unless ours has changed in between" {
+  is_changed = each(false, true)
+  pupils = starter_after(it => add_bird(edit it, "1", "Ravens"))
+  tab = open_in("Winter")
+  tab.click("Ringed seals")
+  add_name(tab, "natsiq", "Anaana")
+  open_copy(tab, pupils)
+  tab.reload()
+  if is_changed { add_link(tab, "Wolves", "Lemmings", ["Winter"], "Ataata") }
+  open_copy(tab, pupils)
+  tab.reload()
+  replace_by(tab, bring_back)
+  tab.click("Winter")
+  expect added(tab) == if is_changed { ["Ravens"] } else { [] }
+  expect has_arrow(tab, "lemming", "wolf") == is_changed
+  expect tab.texts(css(".token[aria-label='Ringed seals'] small"))
+    == [if is_changed { "ᓇᑦᑎᖅ nattiq" } else { "natsiq" }]
 }
