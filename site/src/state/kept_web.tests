@@ -1,3 +1,4 @@
+import random
 import test_tabs { BrowserTab, css }
 import ../rules/food_web { Link, LocalName }
 import ../rules/small_webs { add_bird, starter_after }
@@ -199,4 +200,58 @@ test "opening the same copy again leaves the kept web alone, unless ours has cha
   expect has_arrow(tab, "lemming", "wolf") == is_changed
   expect tab.texts(css(".token[aria-label='Ringed seals'] small"))
     == [if is_changed { "ᓇᑦᑎᖅ nattiq" } else { "natsiq" }]
+}
+
+fn in_use(tab: BrowserTab) -> Text { tab.stored(:unsent, "food-web") else saved_with([]) }
+
+// All the ways back to an earlier web.
+fn ways_back(tab: BrowserTab) -> (Text?, Bool, Bool) {
+  (tab.stored(:unsent, storage_key), tab.is_enabled("Undo"), tab.is_enabled("Redo"))
+}
+
+test "any replacement keeps the work that it takes away, and loses nothing if it changes nothing" {
+  set_time_limit(120s)
+  var rng = random.new(u64(each(0..4))), met = Set<Bool>()
+  (copies, blanks) = (
+    [saved_with(["1", "2"]), saved_with(["2", "1"])],
+    [saved_with([]), web_file.to_text(FoodWeb.empty())],
+  )
+  tab = open_in("Winter")
+  for _ in 0..30 {
+    match rng.below(8) {
+      0 => tab.reload()
+      1 => if tab.is_enabled("Undo") { tab.click("Undo") }
+      2 => if tokens(tab).has("Wolves") { tab.press_in("Wolves", "down") }
+      else => {}
+    }
+
+    (was, ways) = (in_use(tab), ways_back(tab))
+    match rng.below(8) {
+      0 => choose(tab, "Go back to the starter")
+      1 => choose(tab, "Start an empty web")
+      2 | 3 if ways.0 is not none => choose(tab, bring_back)
+      4 => open_file(tab, was.bytes)
+      else => open_file(tab, copies[rng.below(2)].bytes)
+    }
+
+    tab.click("Replace")
+    met.add(in_use(tab) == was)
+    if in_use(tab) == was {
+      expect ways_back(tab) == ways
+    } else {
+      expect ways_back(tab) == (if blanks.has(was) { ways.0 } else { was }, true, false)
+    }
+  }
+
+  expect met.size == 2
+}
+
+test "a replacement that changes nothing needs no room" {
+  tab = open_with_ravens_kept()
+  (was, ways) = (in_use(tab), ways_back(tab))
+  tab.set_storage_full(true)
+  open_file(tab, was.bytes)
+  tab.click("Replace")
+  expect tab.count(css("dialog, [role=alert]")) == 0
+  expect in_use(tab) == was and ways_back(tab) == ways
 }
