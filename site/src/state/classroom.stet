@@ -128,12 +128,15 @@ pub fn add_from_copies(ticked: Ticked, seen: FoodWeb) {
   })
 }
 
-// Keeps the web that it replaces. If there's no room to, and it `must_keep` that, it changes
-// nothing and returns false.
+// Keeps the web that it replaces, unless that's the same one. If there's no room to, and it
+// `must_keep` that, it changes nothing and returns false.
 pub fn replace_web(replacement: FoodWeb, must_keep: Bool) -> Bool {
   @store.read_again()
-  is_trade = kept_web.holds(replacement)
-  if not kept_web.keep(@web) and must_keep { return false }
+  is_different = not replacement.is_identical(@web)
+  is_trade = is_different and kept_web.holds(replacement)
+  if is_different and not kept_web.keep(@web) and must_keep { return false }
+
+  // Even the same web is saved, since the one in use may be one that couldn't be.
   change(it => it = copy replacement)
   if is_trade { @trades += 1 }
   true

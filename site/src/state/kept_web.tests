@@ -255,3 +255,17 @@ test "a replacement that changes nothing needs no room" {
   expect tab.count(css("dialog, [role=alert]")) == 0
   expect in_use(tab) == was and ways_back(tab) == ways
 }
+
+test "opening a copy of work that couldn't be saved saves it, and leaves the kept web alone" {
+  tab = open_with_ravens_kept()
+  tab.set_storage_full(true)
+  add_species(tab, "Eiders")
+  tab.click("Save a copy now")
+  tab.set_storage_full(false)
+  open_file(tab, tab.downloads()[0].body)
+  tab.click("Replace")
+  tab.reload()
+  expect added(tab) == ["Hares", "Eiders"]
+  replace_by(tab, bring_back)
+  expect added(tab) == ["Ravens"]
+}
