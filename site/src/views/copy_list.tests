@@ -1,5 +1,6 @@
 import test_tabs { BrowserTab, css }
 import ../rules/food_web { FoodWeb }
+import ../rules/seasons { Season }
 import ../rules/small_webs { add_bird, correct_name, in_winter, name_for, starter_after }
 import ../rules/species { Species, Spot }
 import ../rules/starter
@@ -216,6 +217,64 @@ test "another version of a link is shown beside ours, and arrives just as it was
   press(tab, "Wolves eat Arctic foxes")
   tab.click("Add")
   expect saved(tab).links.values() == ours.links.values() + [theirs]
+}
+
+fn with_seals_called(text: Str) -> FoodWeb {
+  starter_after(it => correct_name(edit it, "seal", text))
+}
+
+fn remove_seals_starter_name(tab: BrowserTab) {
+  tab.click("Ringed seals")
+  tab.click("Change the name ᓇᑦᑎᖅ nattiq")
+  tab.click("Remove")
+  tab.click("Whole web")
+}
+
+test "an old copy doesn't undo a correction that was added from a newer one" {
+  (week1, week2) = (with_seals_called("natsik"), with_seals_called("natsiq"))
+  tab = open_in("Winter")
+  list(tab, week2)
+  expect ticked(tab) == ["natsiq for Ringed seals"]
+  tab.click("Add")
+  tab.reload()
+  list(tab, week1)
+  expect ticked(tab).is_empty() and unticked(tab) == ["natsik for Ringed seals"]
+  expect tab.texts(css(".ours .title"))
+    == ["ᓇᑦᑎᖅ nattiq for Ringed seals", "natsiq for Ringed seals"]
+  tab.click("Cancel")
+
+  remove_seals_starter_name(tab)
+  list(tab, week1)
+  expect ticked(tab).is_empty() and tab.texts(css(".ours .title")) == ["natsiq for Ringed seals"]
+  press(tab, "natsik for Ringed seals")
+  tab.click("Add")
+  expect names_on_card(tab, "Ringed seals") == ["natsiq", "natsik"]
+}
+
+fn with_no_caribou_eaten_in(dropped: [Season]) -> FoodWeb {
+  starter_after(it => {
+    was = it.links["wolf-caribou"]
+    seasons = was.seasons.filter(season => not dropped.has(season))
+    it.put_link("wolf-caribou", Link { ..was, seasons, source: "Ataata" }, seen: was)
+  })
+}
+
+test "an old copy doesn't put back a season that a newer one took off a link" {
+  tab = open_in("Winter")
+  list(tab, with_no_caribou_eaten_in([:summer, :winter]))
+  tab.click("Add")
+  tab.click("Wolves")
+  tab.click("Change Wolves eat Caribou, from Starter lesson")
+  tab.click("Remove")
+  ask(tab, "Wolves", "Caribou")
+  list(tab, with_no_caribou_eaten_in([:summer]))
+  expect tab.texts(css("dialog li:not(:has(:checked)) > *")) == [
+    "Wolves eat Caribou Winter, Early spring, Spring, Early fall, Freeze-up Who told us: Ataata In a.json",
+    "Our version, which stays Wolves eat Caribou Early spring, Spring, Early fall, Freeze-up Who told us: Ataata",
+  ]
+  expect tab.is_disabled("Add")
+  tab.click("Cancel")
+  expect verdict(tab)[0] == "No short route"
 }
 
 test "the list says who a renamed living thing is, and why a link to itself can't be added" {
