@@ -39,7 +39,7 @@ pub fn add(edit web: FoodWeb, ticked: Ticked) {
     // The prover can find this one by itself, but a reader would miss it.
     invariant web.names.values() == (old web.names).values() + names_in(ticked.rows[..done])
 
-    id = row.entry.free_id(web, row.id)
+    id = row.entry.free_id(web, row.origins)
     match row.entry {
       :link(link) => web.put_link(id, link)
       :name(name) => web.put_name(id, name)

@@ -32,7 +32,9 @@ test "two families' corrections of a starter name are both kept, together or one
   (first, second) = (with_seals_called("natsiq"), with_seals_called("nattik"))
   together = after_adding(starter.web(), [first, second])
   expect seal_names(together) == ["ᓇᑦᑎᖅ nattiq", "natsiq", "nattik"]
-  expect after_adding(after_adding(starter.web(), [first]), [second]).is_identical(together)
+  ours = after_adding(starter.web(), [first])
+  expect after_adding(ours, [second]).is_identical(ours)
+  expect after_adding(ours, [second], ticks_all: true).is_identical(together)
 }
 
 test "a copy doesn't undo our correction of a version that was added from it" {
@@ -42,6 +44,24 @@ test "a copy doesn't undo our correction of a version that was added from it" {
   expect after_adding(ours, [theirs]).is_identical(ours)
   expect seal_names(after_adding(ours, [theirs], ticks_all: true))
     == ["ᓇᑦᑎᖅ nattiq", "natsiQ", "natsiq"]
+}
+
+// The starter, with a name for the seals that was typed under this id.
+fn with_name_typed(id: Str, text: Str) -> FoodWeb {
+  starter_after(it => it.put_name(id, name_for("seal", text, "Anaana")))
+}
+
+test "a version that an earlier release of the page added counts as ours" {
+  ours = with_name_typed(each("seal~3405691582", "seal~3405691582~"), "natsiq")
+  expect after_adding(ours, [with_seals_called("natsik")]).is_identical(ours)
+}
+
+test "a correction counts as ours even if another computer typed the same thing first" {
+  (first, mistaken, corrected) =
+    (with_name_typed("1", "natsiq"), with_name_typed("2", "natsik"), with_name_typed("2", "natsiq"))
+  expect after_adding(first, [mistaken, corrected]).is_identical(first)
+  ours = after_adding(starter.web(), [first, corrected])
+  expect seal_names(after_adding(ours, [mistaken])) == ["ᓇᑦᑎᖅ nattiq", "natsiq"]
 }
 
 // There are so few ids and words that random webs often share and clash.

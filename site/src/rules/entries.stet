@@ -22,7 +22,7 @@ pub fn Entry.needs(self) -> List<Id> {
   }
 }
 
-// Two entries say the same thing if their gists are equal. A gist is only compared, and never kept.
+// Two entries say the same thing if their gists are equal. A gist is never saved.
 pub fn Entry.gist(self) -> Entry {
   :link(link) = self else return self
   :link(Link { ..link, seasons: in_year_order(link.seasons) })
@@ -54,26 +54,23 @@ fn Entry.counterpart(self, web: FoodWeb, id: Id) -> Entry? {
   }
 }
 
-// A correction keeps an entry's id, so a version that's added beside another needs an id of its
-// own. That's made from the first id and what it says, so it's still known once it's been
-// corrected.
-fn Entry.version_id(self, id: Id) -> Id {
-  "{first_id(id)}~{fnv.hash_32(json.encode(@gist()).bytes)}"
+// The link or the name that an entry began as, by the id that it had when it was first typed.
+// Entries that share an origin are versions of each other.
+pub data Origin { is_link: Bool, id: Id }
+
+// A correction keeps an entry's id, and free_id puts its origins in the one that it's added under.
+pub fn Entry.origins(self, id: Id) -> Set<Origin> {
+  Set.of(id.cut('~').0.split('+').list().map(it => Origin { is_link: self is :link(_), id: it }))
 }
 
-fn first_id(id: Id) -> Id { id.cut('~').0 }
-
-// What `web` has that began as the same entry as this one, whose id in its own web is `id`.
-pub fn Entry.versions_in(self, web: FoodWeb, id: Id) -> List<Entry> {
-  [first_id(id), id, @version_id(id)].filter_map(related => @counterpart(web, related))
-}
-
-// The id to add it to `web` under, which is its own if that's free.
-pub fn Entry.free_id(self, web: FoodWeb, id: Id) -> Id {
+// The id to add it to `web` under. It has several origins if several copies said the same thing. If
+// another version is there already, a `~` and a hash of what this one says set it apart.
+pub fn Entry.free_id(self, web: FoodWeb, origins: Set<Origin>) -> Id {
   claim if self is :link(_) { not web.links.has(result) } else { not web.names.has(result) }
 
+  id = origins.keys().map(it => it.id).join("+")
   if @counterpart(web, id) is none { return id }
-  var free = @version_id(id)
+  var free = "{id}~{fnv.hash_32(json.encode(@gist()).bytes)}"
   while @counterpart(web, free) is not none { free.add("~") }
   free
 }

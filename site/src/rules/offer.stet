@@ -1,8 +1,9 @@
 // What some saved copies have that our web doesn't.
-import ./entries { Entry, entries_of, in_year_order }
+import ./entries { Entry, Origin, entries_of, in_year_order }
 import ./food_web { FoodWeb, Id, Link, LocalName }
 import ./roster { Newcomer, Roster, SavedCopy }
 import ./starter
+import ./versions { Versions }
 
 // A link or a name as one copy has it. `from` is that copy's position.
 data Found { from: Int, id: Id, entry: Entry }
@@ -11,9 +12,10 @@ data Found { from: Int, id: Id, entry: Entry }
 pub data Row {
   // It counts through all that the copies have, so it doesn't change when our web does.
   key number: Int,
-  id: Id,
   entry: Entry,
   file: Text,
+  // What it began as, in each copy that has it.
+  origins: Set<Origin> = Set(),
   is_starters: Bool = false,
   // Our own versions of it.
   ours: Set<Entry> = Set(),
@@ -105,22 +107,28 @@ fn new_rows(ours: FoodWeb, copies: [SavedCopy], roster: Roster) -> List<Row> {
   }
 
   here = gists_of(ours)
+  var our_versions = Versions<Entry>.empty()
+  for (id, entry) in entries_of(ours) { our_versions.add(entry.gist(), entry.origins(id)) }
+
   var rows = Map<Entry, Row>()
   for number, found in all_found(copies) {
     invariant every key, listed in rows { key == listed.entry.gist() and not here.has(key) }
 
     saved = copies[found.from]
     entry = carried_over(found.entry, saved.web, roster) else continue
-    gist = entry.gist()
-    if here.has(gist) { continue }
+    (gist, origins) = (entry.gist(), found.entry.origins(found.id))
+    if here.has(gist) {
+      // We have this version, even if ours was typed separately.
+      our_versions.add(gist, origins)
+      continue
+    }
 
-    // It may be a later copy that shows a repeated entry to be a version of ours.
-    edit row = rows.get_or_insert(gist, Row { number, id: found.id, entry, file: saved.file })
-    row.ours.extend(entry.versions_in(ours, found.id))
+    edit row = rows.get_or_insert(gist, Row { number, entry, file: saved.file })
+    row.origins.extend(origins.keys())
     if is_as_starter_has_it(entry) or is_as_starter_has_it(found.entry) { row.is_starters = true }
   }
 
-  rows.values()
+  rows.values().map(row => Row { ..row, ours: our_versions.of(row.origins) })
 }
 
 fn other_names(copies: [SavedCopy], roster: Roster) -> List<OtherName> {

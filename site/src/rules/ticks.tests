@@ -5,7 +5,7 @@ import ./species { Spot }
 // The ids of the ticked living things, and of the ticked links and names.
 fn ids(ticks: Ticks, offer: Offer) -> (List<Id>, List<Id>) {
   ticked = ticks.applied_to(offer)
-  (ticked.species.keys(), ticked.rows.map(row => row.id))
+  (ticked.species.keys(), ticked.rows.flat_map(row => row.origins.keys().map(it => it.id)))
 }
 
 fn without_wolves() -> FoodWeb { starter_after(it => it.remove_species("wolf")) }
