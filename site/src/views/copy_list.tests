@@ -277,6 +277,72 @@ test "an old copy doesn't put back a season that a newer one took off a link" {
   expect verdict(tab)[0] == "No short route"
 }
 
+fn laptops_copy(seals: Str, seasons: List<Season>) -> Text {
+  web_file.to_text(starter_after(it => {
+    it.put_name("1", name_for("seal", seals, "Anaana"))
+    it.put_name("2", name_for("caribou", "tuktuu", "Anaana"))
+    it.put_link("3", Link { eater: "wolf", food: "lemming", seasons, source: "Ataata" })
+  }))
+}
+
+fn list_mistakes_and_corrections(tab: BrowserTab) {
+  list_all(tab, [
+    ("who-eats-whom.json", laptops_copy("natsik", [:winter, :summer])),
+    ("who-eats-whom (1).json", laptops_copy("natsiq", [:summer])),
+  ])
+}
+
+test "two versions from one laptop start unticked, each beside the other, for the class to choose" {
+  tab = open_in("Winter")
+  list_mistakes_and_corrections(tab)
+  expect ticked(tab) == ["tuktuu for Caribou"] and tab.count(css("li:has(:checked) > *")) == 1
+  versions = [
+    "Wolves eat Lemmings Summer Who told us: Ataata In who-eats-whom (1).json",
+    "Wolves eat Lemmings Winter, Summer Who told us: Ataata In who-eats-whom.json",
+    "natsiq for Ringed seals Who told us: Anaana In who-eats-whom (1).json",
+    "natsik for Ringed seals Who told us: Anaana In who-eats-whom.json",
+  ]
+  expect tab.texts(css("dialog li:not(:has(:checked))"))
+    == [(0, 1), (1, 0), (2, 3), (3, 2)].map(((own, other)) => {
+      "{versions[own]} Another version in this list {versions[other]}"
+    })
+
+  press(tab, "natsiq for Ringed seals")
+  tab.click(css("[data-kind=links] li:first-child input"))
+  tab.click("Add")
+  expect sizes(tab) == (19, 26, 22) and is_labeled(tab, "Ringed seals", "natsiq")
+  ask(tab, "Wolves", "Lemmings")
+  expect verdict(tab)[0] == "No short route"
+}
+
+test "ticking several versions keeps them all, in their files' order" {
+  tab = open_in("Winter")
+  list_mistakes_and_corrections(tab)
+  for name in ["natsik", "natsiq"] { press(tab, "{name} for Ringed seals") }
+  tab.click("Add")
+  expect names_on_card(tab, "Ringed seals") == ["ᓇᑦᑎᖅ nattiq", "natsiq", "natsik"]
+}
+
+test "names that were typed separately aren't two versions, and nor is the starter's one of two" {
+  tab = open_in("Winter")
+  list_all(tab, ["natsik", "natsiq"].map(text => {
+    web = starter_after(it => it.put_name(text, name_for("seal", text, "Anaana")))
+    ("{text}.json", web_file.to_text(web))
+  }))
+
+  expect ticked(tab) == ["natsik for Ringed seals", "natsiq for Ringed seals"]
+  expect tab.count(css("dialog li > *")) == 2
+  tab.click("Cancel")
+
+  remove_seals_starter_name(tab)
+  list_all(tab, [
+    ("starter.json", web_file.to_text(starter.web())),
+    ("week2.json", web_file.to_text(with_seals_called("natsiq"))),
+  ])
+  expect unticked(tab) == ["ᓇᑦᑎᖅ nattiq for Ringed seals"]
+  expect ticked(tab) == ["natsiq for Ringed seals"] and tab.count(css("dialog li > *")) == 2
+}
+
 test "the list says who a renamed living thing is, and why a link to itself can't be added" {
   theirs = starter_after(it => {
     wolves = it.species["wolf"]
