@@ -71,7 +71,9 @@ fn Computer.add_from(edit self, copies: [Computer], seed: u64) {
       )
       .map(it => it.0)
     expect row.ours == Set.of(ours)
-    expect at_first.has(row) == (not starters.has(row.entry) and ours.all(it => starters.has(it)))
+    listed = offer.rows.map(it => it.entry).filter(it => overlap(typings, typings_of(it, theirs)))
+    changed = (ours + listed).filter(it => not starters.has(it))
+    expect at_first.has(row) == (changed == [row.entry])
     ticks.set_row(offer, row, rng.below(2) == 0)
   }
 
