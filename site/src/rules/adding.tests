@@ -30,7 +30,8 @@ fn with_seals_called(text: Str) -> FoodWeb {
 
 test "two families' corrections of a starter name are both kept, together or one at a time" {
   (first, second) = (with_seals_called("natsiq"), with_seals_called("nattik"))
-  together = after_adding(starter.web(), [first, second])
+  expect after_adding(starter.web(), [first, second]).is_identical(starter.web())
+  together = after_adding(starter.web(), [first, second], ticks_all: true)
   expect seal_names(together) == ["ᓇᑦᑎᖅ nattiq", "natsiq", "nattik"]
   ours = after_adding(starter.web(), [first])
   expect after_adding(ours, [second]).is_identical(ours)

@@ -26,18 +26,51 @@ pub data OtherName { file: Text, name: Text, id: Id }
 
 // A link that can't be added, since both of its ends are the living thing `id`. `eater` and `food`
 // are what its copy calls them.
-pub data Loop { file: Text, eater: Text, food: Text, link: Link, id: Id }
+pub data Loop { file: Text, eater: Text, food: Text, link: Link, id: Id, origins: Set<Origin> }
 
-pub data Offer { roster: Roster, rows: List<Row>, other_names: List<OtherName>, loops: List<Loop> }
+// A link or a name in the list.
+pub type Listed = row(Row) | looped(Loop)
+
+fn Listed.origins(self) -> Set<Origin> {
+  match self {
+    :row(row) => row.origins
+    :looped(looped) => looped.origins
+  }
+}
+
+fn Listed.is_starters(self) -> Bool {
+  match self {
+    :row(row) => row.is_starters
+    :looped(looped) => is_as_starter_has_it(:link(looped.link))
+  }
+}
+
+pub type Offer {
+  pub readonly roster: Roster,
+  pub readonly rows: List<Row>,
+  pub readonly other_names: List<OtherName>,
+  pub readonly loops: List<Loop>,
+  // The rows and loops that count as versions, and their positions in that list.
+  changed: List<Listed>,
+  positions: Versions<Int>,
+}
 
 pub fn Offer.new(ours: FoodWeb, copies: [SavedCopy]) -> Offer {
   roster = Roster(ours, copies)
-  Offer {
-    rows: new_rows(ours, copies, roster),
-    other_names: other_names(copies, roster),
-    loops: loops(copies, roster),
-    roster,
-  }
+  (rows, loops) = (new_rows(ours, copies, roster), loops_in(copies, roster))
+  listed = rows.map(it => Listed.row(it)) + loops.map(it => Listed.looped(it))
+  changed = listed.filter(it => not it.is_starters())
+  var positions = Versions<Int>.empty()
+  for position, version in changed { positions.add(position, version.origins()) }
+
+  Offer { rows, other_names: other_names(copies, roster), loops, changed, positions, roster }
+}
+
+// The list's other versions of it. What's still as the starter has it doesn't count as a version.
+pub fn Offer.other_versions(self, listed: Listed) -> List<Listed> {
+  if listed.is_starters() { return [] }
+  versions = @positions.of(listed.origins()).keys().sorted().map(position => @changed[position])
+  versions.filter(version => version != listed)
 }
 
 pub fn Offer.has_nothing_new(self) -> Bool { @roster.newcomers.is_empty() and @rows.is_empty() }
@@ -144,15 +177,20 @@ fn other_names(copies: [SavedCopy], roster: Roster) -> List<OtherName> {
   found.values()
 }
 
-fn loops(copies: [SavedCopy], roster: Roster) -> List<Loop> {
+fn loops_in(copies: [SavedCopy], roster: Roster) -> List<Loop> {
   var found = List<Loop>()
   for saved in copies {
-    for _, link in saved.web.links {
+    for link_id, link in saved.web.links {
       id = roster.identify(saved.web, link.eater)
       if id != roster.identify(saved.web, link.food) { continue }
-      if found.any(earlier => earlier.id == id and is_told_alike(earlier.link, link)) { continue }
+      origins = Entry.link(link).origins(link_id)
+      if found.find_where(it => it.id == id and is_told_alike(it.link, link)) is some(earlier) {
+        found[earlier].origins.extend(origins.keys())
+        continue
+      }
+
       (eater, food) = (saved.web.species[link.eater].name, saved.web.species[link.food].name)
-      found.push(Loop { file: saved.file, eater, food, link, id })
+      found.push(Loop { file: saved.file, eater, food, link, id, origins })
     }
   }
 

@@ -80,5 +80,7 @@ test "a link whose ends are one living thing is reported once, and isn't offered
 
   offer = Offer(starter.web(), as_copies([theirs, theirs]))
   expect offer.has_nothing_new()
-  expect offer.loops == [Loop { file: "a.json", eater: "WOLVES", food: "Wolves", link, id: "wolf" }]
+  origins = Set.of([Origin { is_link: true, id: "2" }])
+  expect offer.loops
+    == [Loop { file: "a.json", eater: "WOLVES", food: "Wolves", link, id: "wolf", origins }]
 }

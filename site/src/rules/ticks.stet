@@ -16,12 +16,18 @@ pub fn Ticks.empty() -> Ticks { Ticks { rows: Map() } }
 // A row that starts unticked is settled, so that another tab's save can't tick it.
 pub fn Ticks.new(offer: Offer) -> Ticks {
   Ticks {
-    rows: Map.of(offer.rows.filter(row => not starts_ticked(row)), row => (row.number, false)),
+    rows: Map.of(
+      offer.rows.filter(row => not starts_ticked(offer, row)),
+      row => (row.number, false),
+    ),
   }
 }
 
-fn starts_ticked(row: Row) -> Bool {
-  not row.is_starters and row.ours.all(ours => is_as_starter_has_it(ours))
+// Nothing says which of two versions is the later one, so the class has to choose.
+fn starts_ticked(offer: Offer, row: Row) -> Bool {
+  not row.is_starters
+    and row.ours.all(ours => is_as_starter_has_it(ours))
+    and offer.other_versions(:row(row)).is_empty()
 }
 
 const starter_web = starter.web()
@@ -43,7 +49,7 @@ pub fn Ticks.applied_to(self, offer: Offer) -> Ticked {
   }
 
   rows = offer.rows.filter(row => {
-    (@rows.get(row.number) else starts_ticked(row))
+    (@rows.get(row.number) else starts_ticked(offer, row))
       and row.entry.needs().all(id => @species.get(id) != false)
   })
 

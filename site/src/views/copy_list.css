@@ -40,7 +40,9 @@ small { color: var(--muted-foreground); font-size: 0.85rem }
 .note, .why { font-size: 0.9rem }
 .source, .caption { color: var(--foreground) }
 
-.ours, .why { margin-inline-start: calc(1.2rem + 10px); padding: 6px 10px; border-radius: 8px; background: var(--accent) }
+.versions { display: grid; gap: 6px }
+.versions, .why { margin-inline-start: calc(1.2rem + 10px) }
+.ours, .other, .why { padding: 6px 10px; border-radius: 8px; background: var(--accent) }
 
 footer { display: flex; flex-flow: row wrap; align-items: center; justify-content: end; gap: 8px; padding: 10px 16px }
 .updated { flex-basis: 100% }

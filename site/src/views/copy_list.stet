@@ -3,7 +3,7 @@ import widgets/dialog
 import widgets/toasts
 import ../rules/entries { Entry }
 import ../rules/food_web { Id, Link, Subject }
-import ../rules/offer { Loop, Row }
+import ../rules/offer { Listed, Loop, Row }
 import ../rules/roster { Newcomer }
 import ../rules/seasons
 import ../state/classroom
@@ -143,14 +143,9 @@ view RowItem(row: Row) {
         checked={@ticked_numbers.has(row.number)}
         on.change={gathering.tick_row(row, checked)}
       />
-      <span class="words"><EntryWords entry={row.entry}/><FileName file={row.file}/></span>
+      <span class="words"><ListedWords listed={:row(row)}/></span>
     </label>
-    for index, version in row.ours.keys() key index {
-      <div class="ours words">
-        <small class="caption">"Our version, which stays"</small>
-        <EntryWords entry={version}/>
-      </div>
-    }
+    <OtherVersions listed={:row(row)} ours={row.ours.keys()}/>
   </li>
 }
 
@@ -158,15 +153,46 @@ view LoopItem(looped: Loop) {
   <li>
     <label>
       <input type="checkbox" disabled/>
-      <span class="words">
-        <LinkWords eater={looped.eater} food={looped.food} link={looped.link}/>
-        <FileName file={looped.file}/>
-      </span>
+      <span class="words"><ListedWords listed={:looped(looped)}/></span>
     </label>
     <p class="why typed">
       "This can't be added: both ends are {name_of(looped.id)} here, and a link joins two different living things."
     </p>
+    <OtherVersions listed={:looped(looped)}/>
   </li>
+}
+
+view OtherVersions(listed: Listed, ours: List<Entry> = []) {
+  live others = gathering.listed.other_versions(listed)
+
+  if ours.is_empty() and @others.is_empty() { return }
+  <div class="versions">
+    for index, version in ours key index {
+      <div class="ours words">
+        <small class="caption">"Our version, which stays"</small>
+        <EntryWords entry={version}/>
+      </div>
+    }
+    for index, version in @others key index {
+      <div class="other words">
+        <small class="caption">"Another version in this list"</small>
+        <ListedWords listed={version}/>
+      </div>
+    }
+  </div>
+}
+
+view ListedWords(listed: Listed) {
+  match listed {
+    :row(row) => {
+      <EntryWords entry={row.entry}/>
+      <FileName file={row.file}/>
+    }
+    :looped(looped) => {
+      <LinkWords eater={looped.eater} food={looped.food} link={looped.link}/>
+      <FileName file={looped.file}/>
+    }
+  }
 }
 
 view EntryWords(entry: Entry) {

@@ -343,6 +343,23 @@ test "names that were typed separately aren't two versions, and nor is the start
   expect ticked(tab) == ["natsiq for Ringed seals"] and tab.count(css("dialog li > *")) == 2
 }
 
+test "a version that can't be added is still one of two" {
+  files = [("a.json", "lemming"), ("b.json", "1")].map(((file, food)) => {
+    (
+      Text(file),
+      web_file.to_text(starter_after(it => {
+        add_bird(edit it, "1", "WOLVES")
+        it.put_link("2", in_winter("wolf", food, "Ataata"))
+      })),
+    )
+  })
+
+  tab = open_in("Winter")
+  list_all(tab, files)
+  expect unticked(tab) == ["Wolves eat Lemmings", "Wolves eat WOLVES"]
+  expect tab.texts(css(".other .title")) == ["Wolves eat WOLVES", "Wolves eat Lemmings"]
+}
+
 test "the list says who a renamed living thing is, and why a link to itself can't be added" {
   theirs = starter_after(it => {
     wolves = it.species["wolf"]
