@@ -1,4 +1,4 @@
-import test_tabs { BoundingBox, css }
+import test_tabs { BoundingBox, BrowserTab, css }
 import ../steps { add_link, add_name, open_in }
 
 with test_tabs
@@ -71,4 +71,19 @@ test "at any width, on a screen or on paper, no name in the notebook has more li
     // A screen can scroll a table sideways, but paper can't. An A4 sheet has about 700 pixels.
     if is_printing and width >= 700 { expect not tab.overflows_horizontally(css("html, .rows")) }
   }
+}
+
+// Each link that's found, as its eater, its food and its seasons.
+fn search_links(tab: BrowserTab, words: Str) -> List<Text> {
+  tab.type(css(".links input[type=search]"), words)
+  cells = tab.texts(css(".links td:nth-child(-n+3) .typed"))
+  cells.chunks(3).map(link => link.join(" / "))
+}
+
+test "a link that's all year is found by each season, and still reads 'All year'" {
+  (words, count) = each(("summer", 21), ("Winter", 12), ("cod summer", 5), ("all year", 10))
+  tab = open_in("Winter")
+  tab.click("Notebook")
+  found = search_links(tab, words)
+  expect found.size == count and found.has("Ringed seals / Arctic cod / All year")
 }
