@@ -1,4 +1,8 @@
 import test_tabs { BoundingBox, BrowserTab, css }
+import ../rules/food_web { Link }
+import ../rules/seasons { Season }
+import ../rules/small_webs { web_with }
+import ../rules/web_file
 import ../steps { add_link, add_name, open_in }
 
 with test_tabs
@@ -86,4 +90,31 @@ test "a link that's all year is found by each season, and still reads 'All year'
   tab.click("Notebook")
   found = search_links(tab, words)
   expect found.size == count and found.has("Ringed seals / Arctic cod / All year")
+}
+
+test "whichever seasons a link has, it's found by their words, and by no other season's" {
+  set_time_limit(120s)
+  tab = open_in("Winter")
+  tab.click("Notebook")
+
+  // Each number's six bits are a choice of seasons. The table only draws so many rows at once.
+  for numbers in List.filled_by(63, i => i + 1).chunks(16) {
+    var web = web_with([("1", "Ravens"), ("2", "Mice")])
+    for number in numbers {
+      chosen = Season.all.filter(season => (number >> Int(season)) & 1 == 1)
+      web.put_link("{number}", Link { eater: "1", food: "2", seasons: chosen, source: "{number}" })
+    }
+
+    tab.store(:unsent, "food-web", web_file.to_text(web))
+    for season in Season.all {
+      tab.type(css(".links input[type=search]"), season.label)
+      expected = web.links.values().filter(link => {
+        written = link.seasons.map(it => it.label).join(" ").lower_ascii()
+        season.label.lower_ascii().words().list().all(word => written.contains(word))
+      })
+
+      expect tab.texts(css(".links td:nth-child(4) .typed"))
+        == expected.map(link => Text(link.source))
+    }
+  }
 }
