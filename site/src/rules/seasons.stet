@@ -15,9 +15,12 @@ pub type Month = Int where 1 <= it <= 12
 pub fn in_month(month: Month) -> Season { Season.all[(month - 1) / 2] }
 
 // Names the seasons in the order of the year, whatever order they were chosen in.
-pub fn describe(chosen: [Season]) -> Text {
-  if Season.all.all(season => chosen.has(season)) { return "All year" }
+pub fn write_out(chosen: [Season]) -> Text {
   Season.all.filter(season => chosen.has(season)).map(season => season.label).join(", ")
+}
+
+pub fn describe(chosen: [Season]) -> Text {
+  if Season.all.all(season => chosen.has(season)) { "All year" } else { write_out(chosen) }
 }
 
 expect in_month(1) == :winter and in_month(2) == :winter and in_month(3) == :early_spring

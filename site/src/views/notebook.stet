@@ -8,7 +8,17 @@ import ./link_form { ChangeLinkButton }
 import ./local_names { ChangeNameButton }
 import ./portrait { NameOf, PortraitOf }
 
-data LinkRow { id: Id, eater: Text, food: Text, seasons: Text, source: Text, note: Text }
+data LinkRow {
+  id: Id,
+  eater: Text,
+  food: Text,
+  seasons: Text,
+  // Only the search reads this, so that a season finds the links that are "All year".
+  each_season: Text,
+  source: Text,
+  note: Text,
+}
+
 data NameRow { id: Id, subject: Text, name: Text, source: Text }
 
 pub LinkRow is fields.Fields
@@ -47,6 +57,7 @@ view LinkTable() {
     eater: classroom.name_of(link.eater),
     food: classroom.name_of(link.food),
     seasons: seasons.describe(link.seasons),
+    each_season: seasons.write_out(link.seasons),
     source: link.source,
     note: link.note,
   })
@@ -54,7 +65,7 @@ view LinkTable() {
   live columns = [
     column("eater", "Who eats"),
     column("food", "What they eat"),
-    column("seasons", "When", sortable: false, cell_class: "wrap"),
+    column("seasons", "When", sortable: false, cell_class: "wrap", also_shows: ["each_season"]),
     column("source", "Who told us", filter: true, cell_class: "wrap"),
     column("note", "What they said", sortable: false, cell_class: "wrap"),
     data_table.actions_column("Change"),
