@@ -130,6 +130,37 @@ test "two that share a local name are told apart by their own" {
   expect stops(tab) == ["Fewer Iqaluk (Arctic cod)", "Fewer ᓇᑦᑎᖅ nattiq"]
 }
 
+test "a local name is told apart from a name that only differs by a capital" {
+  tab = open_in("Summer")
+  give_name(tab, "Arctic cod", "Uugaq")
+  add_species(tab, "uugaq")
+  add_link(tab, "uugaq", "Arctic cod", ["Summer"], "Anaana")
+  ask(tab, "Arctic cod", "uugaq")
+  tab.click(tick_box)
+  expect stops(tab) == ["Fewer Uugaq (Arctic cod)", "Fewer uugaq"]
+  expect reasons(tab) == ["Uugaq eat Uugaq (Arctic cod), so they would have less food."]
+}
+
+test "local names that only differ by a capital and a last space get brackets, and stay as typed" {
+  tab = open_in("Summer")
+  give_name(tab, "Arctic cod", "Iqaluk")
+  give_name(tab, "Arctic char", "iqaluk ")
+  ask(tab, "Arctic cod", "Arctic char")
+  tab.click(tick_box)
+  expect stops(tab)[0] == "Fewer Iqaluk (Arctic cod)"
+  expect tab.count(css(".stop b"), showing: "More iqaluk  (Arctic char)") == 1
+  expect tab.count(css(".token[aria-label='Arctic cod'] small"), showing: "Iqaluk") == 1
+  expect tab.count(css(".token[aria-label='Arctic char'] small"), showing: "iqaluk ") == 1
+  expect not tab.has_text(css(".picture"), "(")
+
+  tab.click("Explore")
+  tab.click(css(".names .entry:last-child button"))
+  tab.type("Local name", "Iqalukpik")
+  tab.click("Save")
+  tab.click("See why")
+  expect stops(tab)[0] == "Fewer Iqaluk" and stops(tab).last() == "More Iqalukpik"
+}
+
 test "routes through two that share a local name aren't offered in the same words" {
   (name, expected) = each(
     ("Uumajut", ["Directly", "Through Uumajut (Ringed seals)", "Through Uumajut (Copepods)"]),
