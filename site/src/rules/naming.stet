@@ -1,4 +1,5 @@
 // What an answer calls each living thing.
+import unicode
 import ./food_web { FoodWeb, Id }
 
 // `is_local` says that the text begins with a local name, of which no letter may be changed.
@@ -14,6 +15,9 @@ pub fn own_names(web: FoodWeb) -> Names {
   Map.of(web.species.keys(), id => (id, Called { text: web.species[id].name, is_local: false }))
 }
 
+// The form for a living thing would call one of these taken by the other.
+spec fn are_alike(a: Str, b: Str) -> Bool { unicode.name_key(a) == unicode.name_key(b) }
+
 // Each has the local name that the picture has for it, or else its own. A local name that another
 // would be called too is followed by its own, in brackets.
 pub fn local_names(web: FoodWeb) -> Names {
@@ -28,7 +32,7 @@ pub fn local_names(web: FoodWeb) -> Names {
   // A local name that stands alone can't be taken for anybody else.
   claim every id, called in result {
     if web.newest_name(:species(id)) == called.text {
-      every other, theirs in result { other == id or theirs.text != called.text }
+      every other, theirs in result { other == id or not are_alike(theirs.text, called.text) }
     }
   }
 
@@ -37,8 +41,8 @@ pub fn local_names(web: FoodWeb) -> Names {
     if web.newest_name(:species(id)) is some(local) and called.text != local {
       any other, species in web.species {
         other != id
-          and ((web.newest_name(:species(other)) else species.name) == local
-            or result[other].text == local)
+          and (are_alike(web.newest_name(:species(other)) else species.name, local)
+            or are_alike(result[other].text, local))
       }
     }
   }
