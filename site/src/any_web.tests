@@ -175,7 +175,8 @@ fn newest(names: [(Animal, Text)], animal: Animal) -> Text? {
 fn local_call(names: [(Animal, Text)], animal: Animal) -> Text {
   local = newest(names, animal) else return animal.name
   others = Animal.all.filter(it => it != animal).map(it => newest(names, it) else Text(it.name))
-  if local == "moss" or others.has(local) { "{local} ({animal.name})" } else { local }
+  is_shared = others.any(other => other.equals_no_case_ascii(local))
+  if local == "moss" or is_shared { "{local} ({animal.name})" } else { local }
 }
 
 // Puts the local names into one line of an unticked answer, in which each name is one letter.

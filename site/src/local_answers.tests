@@ -164,7 +164,8 @@ test "local names that only differ by a capital and a last space get brackets, a
 test "routes through two that share a local name aren't offered in the same words" {
   (name, expected) = each(
     ("Uumajut", ["Directly", "Through Uumajut (Ringed seals)", "Through Uumajut (Copepods)"]),
-    ("Uumajut ", ["1. Directly", "2. Through Uumajut", "3. Through Uumajut"]),
+    ("Uumajut ", ["Directly", "Through Uumajut (Ringed seals)", "Through Uumajut (Copepods)"]),
+    ("Uuma jut", ["1. Directly", "2. Through Uumajut", "3. Through Uuma jut"]),
   )
   tab = open_in("Summer")
   give_name(tab, "Ringed seals", "Uumajut")

@@ -16,10 +16,17 @@ pub fn own_names(web: FoodWeb) -> Names {
 }
 
 // The form for a living thing would call one of these taken by the other.
-spec fn are_alike(a: Str, b: Str) -> Bool { unicode.name_key(a) == unicode.name_key(b) }
+spec fn are_alike(a: Str, b: Str) -> Bool {
+  opaque
+  key_of(a) == key_of(b)
+}
+
+// It's optional for the proofs, to which it's none if there's no memory for the key.
+fn key_of(name: Str) -> Text? { unicode.name_key(name) }
 
 // Each has the local name that the picture has for it, or else its own. A local name that another
-// would be called too is followed by its own, in brackets.
+// would be called too, apart from capitals and spaces at either end, is followed by its own, in
+// brackets.
 pub fn local_names(web: FoodWeb) -> Names {
   claim every id, species in web.species {
     result.get(id) is some(called) and match web.newest_name(:species(id)) {
@@ -52,15 +59,23 @@ pub fn local_names(web: FoodWeb) -> Names {
 
   // A name with its brackets can in turn be the same as somebody's local name.
   loop {
+    invariant names.keys() == plain.keys()
     invariant every id, called in names { called == plain[id] or has_namesake(plain, names, id) }
 
-    clashing = names.keys().filter(id => {
-      plain[id].is_local and names[id] == plain[id] and is_shared(names, id)
-    })
+    clashing = shared(names).filter(id => plain[id].is_local and names[id] == plain[id])
+    prove every id, called in names {
+      clashing.has(id)
+        == (plain[id].is_local
+          and called == plain[id]
+          and any other, theirs in names { other != id and are_alike(theirs.text, called.text) })
+    }
 
+    prove every id, _ in names { plain.has(id) }
+    prove every id in clashing { has_namesake(plain, names, id) }
     if clashing.is_empty() { return names }
     spec before = names
     for id in clashing {
+      invariant names.keys() == plain.keys()
       invariant every other, called in before { clashing.has(other) or names.get(other) == called }
 
       names[id] = Called { text: "{plain[id].text} ({web.species[id].name})", is_local: true }
@@ -73,7 +88,9 @@ pub fn local_names(web: FoodWeb) -> Names {
 
 spec fn has_namesake(plain: Names, names: Names, id: Id) -> Bool {
   any other, called in plain {
-    other != id and (called.text == plain[id].text or names.get(other)?.text == plain[id].text)
+    other != id
+      and (are_alike(called.text, plain[id].text)
+        or (names.get(other) is some(now) and are_alike(now.text, plain[id].text)))
   }
 }
 
@@ -82,7 +99,20 @@ fn plain_name(web: FoodWeb, id: Id) -> Called {
   Called { text: local else web.species[id].name, is_local: local is not none }
 }
 
-fn is_shared(names: Names, id: Id) -> Bool {
-  text = names[id].text
-  names.any((other, called) => called.text == text and other != id)
+// Those who are called the same as another.
+fn shared(names: Names) -> List<Id> {
+  claim every id in result { names.has(id) }
+  claim every id, called in names {
+    result.has(id)
+      == any other, theirs in names { other != id and are_alike(theirs.text, called.text) }
+  }
+
+  keys = Map.of(names.keys(), id => (id, key_of(names[id].text)))
+  prove every id, called in names { keys[id] == key_of(called.text) }
+  names.keys().filter(id => is_shared(keys, id))
+}
+
+fn is_shared(keys: Map<Id, Text?>, id: Id) -> Bool {
+  own = keys[id]
+  keys.any((other, key) => key == own and other != id)
 }

@@ -29,9 +29,18 @@ test "a local name that another would be called is followed by its own" {
   expect called([("char", "Trout")]) == ["Cod", "Trout (Char)", "Trout"]
 }
 
-test "a name that nobody else would be called needs no brackets" {
+test "names that the form would call taken by each other are the same, and stay as typed" {
   expect called([("cod", "Iqaluk"), ("char", "iqaluk"), ("trout", "Iqaluk ")])
-    == ["Iqaluk", "iqaluk", "Iqaluk "]
+    == ["Iqaluk (Cod)", "iqaluk (Char)", "Iqaluk  (Trout)"]
+  expect called([("cod", "Élan"), ("char", "e\u{301}lan")])
+    == ["Élan (Cod)", "e\u{301}lan (Char)", "Trout"]
+  expect called([("cod", " iqaluk (char)"), ("char", "Iqaluk"), ("trout", "IQALUK")])
+    == [" iqaluk (char) (Cod)", "Iqaluk (Char)", "IQALUK (Trout)"]
+}
+
+test "a name that nobody else would be called needs no brackets" {
+  expect called([("cod", "Iqaluk"), ("char", "Iqáluk"), ("trout", "Iqa luk")])
+    == ["Iqaluk", "Iqáluk", "Iqa luk"]
   expect called([("cod", "Iqaluk"), ("char", "Iqaluk"), ("cod", "Uugaq")])
     == ["Uugaq", "Iqaluk", "Trout"]
   expect called([("cod", "Char"), ("char", "Cod"), ("trout", "Trout")]) == ["Char", "Cod", "Trout"]
