@@ -58,6 +58,10 @@ fn Entry.counterpart(self, web: FoodWeb, id: Id) -> Entry? {
 // Entries that share an origin are versions of each other.
 pub data Origin { is_link: Bool, id: Id }
 
+pub spec fn are_related(a: Set<Origin>, b: Set<Origin>) -> Bool {
+  any origin in a { b.has(origin) }
+}
+
 // A correction keeps an entry's id, and free_id puts its origins in the one that it's added under.
 pub fn Entry.origins(self, id: Id) -> Set<Origin> {
   Set.of(id.cut('~').0.split('+').list().map(it => Origin { is_link: self is :link(_), id: it }))

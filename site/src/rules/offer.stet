@@ -1,5 +1,5 @@
 // What some saved copies have that our web doesn't.
-import ./entries { Entry, Origin, entries_of, in_year_order }
+import ./entries { Entry, Origin, are_related, entries_of, in_year_order }
 import ./food_web { FoodWeb, Id, Link, LocalName }
 import ./roster { Newcomer, Roster, SavedCopy }
 import ./starter
@@ -54,6 +54,14 @@ pub type Offer {
   changed: List<Listed>,
   positions: Versions<Int>,
 }
+  claim every row in @rows {
+    row.is_starters or any version in @changed { identical(version, :row(row)) }
+  }
+  claim every position in 0..@changed.size {
+    if @changed[position] is :row(row) {
+      every origin in row.origins { @positions.has(origin, position) }
+    }
+  }
 
 pub fn Offer.new(ours: FoodWeb, copies: [SavedCopy]) -> Offer {
   roster = Roster(ours, copies)
@@ -68,8 +76,36 @@ pub fn Offer.new(ours: FoodWeb, copies: [SavedCopy]) -> Offer {
 
 // The list's other versions of it. What's still as the starter has it doesn't count as a version.
 pub fn Offer.other_versions(self, listed: Listed) -> List<Listed> {
+  claim if listed is :row(row) and not row.is_starters {
+    every other in @rows {
+      if other != row and not other.is_starters and are_related(other.origins, row.origins) {
+        result.has(:row(other))
+      }
+    }
+  }
+
   if listed.is_starters() { return [] }
-  versions = @positions.of(listed.origins()).keys().sorted().map(position => @changed[position])
+  positions = @positions.of(listed.origins()).keys().sorted()
+  prove every position in 0..@changed.size {
+    if @changed[position] is :row(other) and are_related(other.origins, listed.origins()) {
+      positions.has(position)
+    }
+  }
+
+  versions = positions.map(position => @changed[position])
+  prove every position in positions { versions.has(@changed[position]) }
+  prove every version in @changed {
+    if version is :row(other) and are_related(other.origins, listed.origins()) {
+      versions.has(version)
+    }
+  }
+
+  prove every other in @rows {
+    if not other.is_starters and are_related(other.origins, listed.origins()) {
+      versions.has(:row(other))
+    }
+  }
+
   versions.filter(version => version != listed)
 }
 
@@ -124,6 +160,28 @@ fn gists_of(web: FoodWeb) -> Set<Entry> {
   Set.of(entries_of(web).map(it => it.1.gist()))
 }
 
+fn versions_in(web: FoodWeb) -> Versions<Entry> {
+  claim every (id, entry) in entries_of(web) {
+    if entry.origins(id) returns origins {
+      every origin in origins { result.has(origin, entry.gist()) }
+    }
+  }
+
+  var versions = Versions<Entry>.empty()
+  entries = entries_of(web)
+  for done, (id, entry) in entries {
+    invariant every (earlier_id, earlier) in entries[..done] {
+      if earlier.origins(earlier_id) returns origins {
+        every origin in origins { versions.has(origin, earlier.gist()) }
+      }
+    }
+
+    versions.add(entry.gist(), entry.origins(id))
+  }
+
+  versions
+}
+
 const starters = gists_of(starter.web())
 
 pub fn is_as_starter_has_it(entry: Entry) -> Bool { starters.has(entry.gist()) }
@@ -139,13 +197,22 @@ fn new_rows(ours: FoodWeb, copies: [SavedCopy], roster: Roster) -> List<Row> {
     every earlier in 0..later { result[earlier].entry.gist() != result[later].entry.gist() }
   }
 
-  here = gists_of(ours)
-  var our_versions = Versions<Entry>.empty()
-  for (id, entry) in entries_of(ours) { our_versions.add(entry.gist(), entry.origins(id)) }
+  // Each row has every version of it that's in our web.
+  claim every row in result {
+    every (id, entry) in entries_of(ours) {
+      if entry.origins(id) returns origins {
+        if are_related(origins, row.origins) { row.ours.has(entry.gist()) }
+      }
+    }
+  }
 
+  here = gists_of(ours)
+  var our_versions = versions_in(ours)
+  spec at_first = our_versions
   var rows = Map<Entry, Row>()
   for number, found in all_found(copies) {
     invariant every key, listed in rows { key == listed.entry.gist() and not here.has(key) }
+    invariant our_versions.has_all_of(at_first)
 
     saved = copies[found.from]
     entry = carried_over(found.entry, saved.web, roster) else continue

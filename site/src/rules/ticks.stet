@@ -1,4 +1,5 @@
 // Which of the things that the copies offer are ticked.
+import ./entries { are_related }
 import ./food_web { Id }
 import ./offer { Offer, Row, is_as_starter_has_it }
 import ./species { Species }
@@ -15,6 +16,8 @@ pub fn Ticks.empty() -> Ticks { Ticks { rows: Map() } }
 
 // A row that starts unticked is settled, so that another tab's save can't tick it.
 pub fn Ticks.new(offer: Offer) -> Ticks {
+  claim every _, is_ticked in result.rows { not is_ticked }
+
   Ticks {
     rows: Map.of(
       offer.rows.filter(row => not starts_ticked(offer, row)),
@@ -46,6 +49,15 @@ pub fn Ticks.applied_to(self, offer: Offer) -> Ticked {
   // A ticked link or name has the new living things that it needs.
   claim every row in result.rows {
     every id in row.entry.needs() { result.species.has(id) == offer.roster.newcomers.has(id) }
+  }
+
+  // Only the class can tick a link or a name that has another version, other than the starter's.
+  claim every row in result.rows {
+    if @rows.get(row.number) != true {
+      (every ours in row.ours { is_as_starter_has_it(ours) }) and every other in offer.rows {
+        other == row or other.is_starters or not are_related(other.origins, row.origins)
+      }
+    }
   }
 
   rows = offer.rows.filter(row => {
