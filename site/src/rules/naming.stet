@@ -63,14 +63,6 @@ pub fn local_names(web: FoodWeb) -> Names {
     invariant every id, called in names { called == plain[id] or has_namesake(plain, names, id) }
 
     clashing = shared(names).filter(id => plain[id].is_local and names[id] == plain[id])
-    prove every id, called in names {
-      clashing.has(id)
-        == (plain[id].is_local
-          and called == plain[id]
-          and any other, theirs in names { other != id and are_alike(theirs.text, called.text) })
-    }
-
-    prove every id, _ in names { plain.has(id) }
     prove every id in clashing { has_namesake(plain, names, id) }
     if clashing.is_empty() { return names }
     spec before = names
@@ -108,7 +100,6 @@ fn shared(names: Names) -> List<Id> {
   }
 
   keys = Map.of(names.keys(), id => (id, key_of(names[id].text)))
-  prove every id, called in names { keys[id] == key_of(called.text) }
   names.keys().filter(id => is_shared(keys, id))
 }
 

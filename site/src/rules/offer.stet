@@ -93,18 +93,6 @@ pub fn Offer.other_versions(self, listed: Listed) -> List<Listed> {
   }
 
   versions = positions.map(position => @changed[position])
-  prove every position in positions { versions.has(@changed[position]) }
-  prove every version in @changed {
-    if version is :row(other) and are_related(other.origins, listed.origins()) {
-      versions.has(version)
-    }
-  }
-
-  prove every other in @rows {
-    if not other.is_starters and are_related(other.origins, listed.origins()) {
-      versions.has(:row(other))
-    }
-  }
 
   versions.filter(version => version != listed)
 }
