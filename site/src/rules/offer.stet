@@ -93,7 +93,6 @@ pub fn Offer.other_versions(self, listed: Listed) -> List<Listed> {
   }
 
   versions = positions.map(position => @changed[position])
-
   versions.filter(version => version != listed)
 }
 
