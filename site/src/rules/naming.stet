@@ -63,7 +63,17 @@ pub fn local_names(web: FoodWeb) -> Names {
     invariant every id, called in names { called == plain[id] or has_namesake(plain, names, id) }
 
     clashing = shared(names).filter(id => plain[id].is_local and names[id] == plain[id])
+
+    // Whoever clashes still has their plain name, so that's the one that another has too.
+    prove every id in clashing {
+      any other, theirs in names { other != id and are_alike(theirs.text, plain[id].text) }
+    }
+
     prove every id in clashing { has_namesake(plain, names, id) }
+    prove every id, called in names {
+      if web.newest_name(:species(id)) == called.text { plain[id].is_local and called == plain[id] }
+    }
+
     if clashing.is_empty() { return names }
     spec before = names
     for id in clashing {
