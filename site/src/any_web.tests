@@ -6,8 +6,7 @@ import test_tabs { BrowserTab, css, open_tab }
 import ./rules/answers { Shift, Verdict }
 import ./rules/seasons { Season }
 import ./rules/small_webs { name_for, web_of }
-import ./rules/web_file
-import ./steps { mark_in }
+import ./steps { mark_in, store_web, stored_text }
 
 with test_tabs
 
@@ -40,7 +39,7 @@ fn save_from_another_tab(tab: BrowserTab, tellings: [Told], names: [(Animal, Tex
     web.put_name("{index}", name_for(animal.name, text, "Anaana"))
   }
 
-  tab.store(:unsent, "food-web", web_file.to_text(web))
+  store_web(tab, web)
 }
 
 // One way for the change to travel. `stops` begins at the start, and has each stop's shift.
@@ -199,7 +198,7 @@ fn in_local_names(line: Str, names: [(Animal, Text)]) -> Text {
 const worded = ".verdict p, .stop b, .reason p, .doubt, .alternatives button"
 
 // All that the tick box has to leave alone.
-fn apart_from_words(tab: BrowserTab) -> (List<Text>, List<Int>, Text?) {
+fn apart_from_words(tab: BrowserTab) -> (List<Text>, List<Int>, Text) {
   marked = Verdict.all.map(it => ".mark[data-tone={it.name}]")
   lit = Animal.all.flat_map(it => [
     "[data-food={it.name}] .travel",
@@ -208,7 +207,7 @@ fn apart_from_words(tab: BrowserTab) -> (List<Text>, List<Int>, Text?) {
   (
     tab.texts(css(".picture, .question, .verdict h2, .route h3, .source")),
     (marked + lit + [".clash"]).map(it => tab.count(css(it))),
-    tab.stored(:unsent, "food-web"),
+    stored_text(tab),
   )
 }
 

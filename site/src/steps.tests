@@ -1,6 +1,9 @@
 // What the page tests share.
 import test_tabs { BrowserTab, css, open_tab }
 import ./rules/answers { Verdict }
+import ./rules/food_web { FoodWeb }
+import ./rules/starter
+import ./rules/web_file
 
 pub fn open_in(season: Str) -> BrowserTab {
   tab = open_tab("/")
@@ -80,6 +83,12 @@ pub fn open_file(tab: BrowserTab, bytes: [u8]) {
   tab.type(css("input[type=file]:not([multiple])"), "ours.json")
 }
 
+// Opens a file, and says yes to replacing the web with it.
+pub fn open_copy(tab: BrowserTab, bytes: [u8]) {
+  open_file(tab, bytes)
+  tab.click("Replace")
+}
+
 pub fn choose(tab: BrowserTab, item: Str) {
   tab.click("File")
   tab.click(item)
@@ -92,4 +101,27 @@ pub fn is_on_screen(tab: BrowserTab, target: Str, width: Int, height: Int) -> Bo
     and box.y >= 0.0
     and box.x + box.width <= F64(width)
     and box.y + box.height <= F64(height)
+}
+
+// Classes' webs are stored under these keys. They're spelled out here, and not taken from the page,
+// so that the tests fail if the page changes one.
+const web_key = "food-web"
+pub const kept_key = "kept-web"
+
+// The text of the web that a reload would show, which is the starter until something is saved.
+pub fn stored_text(tab: BrowserTab) -> Text {
+  tab.stored(:unsent, web_key) else web_file.to_text(starter.web())
+}
+
+pub fn stored_web(tab: BrowserTab) -> FoodWeb {
+  web_file.from_text(stored_text(tab)) else panic("what was saved can't be read")
+}
+
+// Saves as another tab would. A tab that the browser has put to sleep doesn't hear of it.
+pub fn store_text(tab: BrowserTab, text: Str, is_heard: Bool = true) {
+  tab.store(:unsent, web_key, text, is_heard: is_heard)
+}
+
+pub fn store_web(tab: BrowserTab, web: FoodWeb, is_heard: Bool = true) {
+  store_text(tab, web_file.to_text(web), is_heard: is_heard)
 }

@@ -1,7 +1,9 @@
 import random
 import test_tabs { BrowserTab, css }
 import ../rules/web_file
-import ../steps { add_link, add_name, open_file, open_in }
+import ../steps {
+  add_link, add_name, open_copy, open_in, store_text, store_web, stored_text, stored_web,
+}
 
 with test_tabs
 
@@ -10,18 +12,13 @@ fn winter_name(tab: BrowserTab) -> List<Text> { tab.texts(css("[data-season=wint
 fn winter_names(tab: BrowserTab) -> List<Text> { tab.texts(css(".names .name"))[1..].list() }
 
 // The starter, with more names for winter. Each name is its own id.
-fn saved_with(names: [Str]) -> Text {
+fn text_with_winter_names(names: [Str]) -> Text {
   var named = starter.web()
   for text in names {
     named.put_name(text, LocalName { subject: :season(:winter), text, source: "Ataata" })
   }
 
   web_file.to_text(named)
-}
-
-fn replace_with(tab: BrowserTab, saved: Str) {
-  open_file(tab, saved.bytes)
-  tab.click("Replace")
 }
 
 test "the newest name stays the newest through a correction, a removal, Undo and a reload" {
@@ -45,7 +42,7 @@ test "the newest name stays the newest through a correction, a removal, Undo and
 // A JavaScript object would put keys like these in numerical order.
 test "a copy's names keep their order, whatever their ids" {
   tab = open_in("Winter")
-  replace_with(tab, saved_with(["9", "10", "2"]))
+  open_copy(tab, text_with_winter_names(["9", "10", "2"]))
   tab.reload()
   tab.click("Winter")
   expect winter_names(tab) == ["9", "10", "2"] and winter_name(tab) == ["2"]
@@ -53,8 +50,8 @@ test "a copy's names keep their order, whatever their ids" {
 
 test "a copy that differs only in which name is newest is opened, and can be undone" {
   tab = open_in("Winter")
-  replace_with(tab, saved_with(["ukiuk", "ukiuq"]))
-  replace_with(tab, saved_with(["ukiuq", "ukiuk"]))
+  open_copy(tab, text_with_winter_names(["ukiuk", "ukiuq"]))
+  open_copy(tab, text_with_winter_names(["ukiuq", "ukiuk"]))
   expect winter_name(tab) == ["ukiuk"]
   tab.click("Undo")
   expect winter_name(tab) == ["ukiuq"]
@@ -85,11 +82,10 @@ test "tabs that are filling in forms at once all keep what they typed" {
   }
 }
 
-// A tab that the browser has put to sleep isn't told of another's saves.
 test "a tab that missed another's save keeps that name when it adds one, or undoes its own" {
   tab = open_in("Winter")
   add_name(tab, "mine", "Ataata")
-  tab.store(:unsent, "food-web", saved_with(["mine", "theirs"]), is_heard: false)
+  store_text(tab, text_with_winter_names(["mine", "theirs"]), is_heard: false)
   if each(true, false) { add_name(tab, "later", "Ataata") }
   while tab.is_enabled("Undo") { tab.click("Undo") }
   tab.reload()
@@ -101,7 +97,7 @@ test "Redo doesn't erase a save that the tab missed" {
   tab = open_in("Winter")
   add_name(tab, "mine", "Ataata")
   tab.click("Undo")
-  tab.store(:unsent, "food-web", saved_with(["theirs"]), is_heard: false)
+  store_text(tab, text_with_winter_names(["theirs"]), is_heard: false)
   tab.click("Redo")
   expect winter_names(tab) == ["theirs"] and tab.is_disabled("Redo")
 }
@@ -123,9 +119,9 @@ test "Undo and Redo in a tab that couldn't save don't erase what another has sav
   add_name(tab, "mine", "Ataata")
   if button == "Redo" { tab.click("Undo") }
   tab.set_storage_full(false)
-  tab.store(:unsent, "food-web", saved_with(["theirs"]))
+  store_text(tab, text_with_winter_names(["theirs"]))
   tab.click(button)
-  expect tab.stored(:unsent, "food-web") == saved_with(["theirs"])
+  expect stored_text(tab) == text_with_winter_names(["theirs"])
   expect tab.is_visible("Save a copy now")
 }
 
@@ -133,12 +129,7 @@ test "Undo and Redo in a tab that couldn't save don't erase what another has sav
 fn add_elsewhere(tab: BrowserTab, text: Str, is_heard: Bool) {
   var saved = stored_web(tab)
   saved.put_name(text, LocalName { subject: :season(:summer), text, source: "Anaana" })
-  tab.store(:unsent, "food-web", web_file.to_text(saved), is_heard: is_heard)
-}
-
-fn stored_web(tab: BrowserTab) -> FoodWeb {
-  text = tab.stored(:unsent, "food-web") else return starter.web()
-  web_file.from_text(text) else panic("what's saved can be read")
+  store_web(tab, saved, is_heard: is_heard)
 }
 
 type Event = move | undo | redo | storage_fills | their_save | their_missed_save
@@ -170,19 +161,19 @@ test "each form warns before it replaces another tab's correction, and keeps wha
     ("Change the name ᐊᒪᕈᖅ amaruq", "Local name", `"text":"ᐊᒪᕈᖅ amaruq"`),
     ("Change Wolves eat Caribou, from Starter lesson", "Who told us", `"source":"Starter lesson"`),
   )
-  theirs = saved_with([]).replace(saved_field, saved_field.cut(':').0 + `:"theirs"`)
+  theirs = text_with_winter_names([]).replace(saved_field, saved_field.cut(':').0 + `:"theirs"`)
   tab = open_in("Winter")
   tab.click("Wolves")
   tab.click(button)
   tab.type(field, "mine")
-  tab.store(:unsent, "food-web", theirs, is_heard: each(true, false))
+  store_text(tab, theirs, is_heard: each(true, false))
   tab.click("Save")
   expect tab.has_text(css("dialog [role=alert]"), "Another tab has changed this")
-  expect tab.stored(:unsent, "food-web") == theirs and tab.value(field) == "mine"
+  expect stored_text(tab) == theirs and tab.value(field) == "mine"
   tab.click("Save")
-  expect web_file.to_text(stored_web(tab)).contains(`"mine"`)
+  expect stored_text(tab).contains(`"mine"`)
   tab.click("Undo")
-  expect tab.stored(:unsent, "food-web") == theirs
+  expect stored_text(tab) == theirs
 }
 
 test "any number of arrow presses on one living thing are one step, so Undo reaches what's before" {

@@ -2,7 +2,10 @@ import random
 import test_tabs { BrowserTab, css }
 import ../rules/food_web { Link, LocalName }
 import ../rules/small_webs { add_bird, starter_after }
-import ../steps { add_link, add_name, add_species, choose, has_arrow, open_file, open_in, tokens }
+import ../steps {
+  add_link, add_name, add_species, choose, has_arrow, kept_key, open_copy, open_file, open_in,
+  store_text, stored_text, tokens,
+}
 
 with test_tabs
 
@@ -92,8 +95,7 @@ test "Undo and Redo of bringing a web back leave the other one kept" {
 test "no other Undo takes the kept web away" {
   tab = open_with_ravens_kept()
   tab.click("Undo")
-  open_file(tab, saved_with(["theirs"]).bytes)
-  tab.click("Replace")
+  open_copy(tab, text_with_entries(["theirs"]))
   tab.click("Undo")
   replace_by(tab, bring_back)
   add_species(tab, "Eiders")
@@ -113,8 +115,9 @@ test "a tab that was already open is offered the web that another replaced" {
   expect added(other) == ["Ravens", "Hares"] and added(tab) == ["Ravens", "Hares"]
 }
 
-// The starter with more links and names, whose ids a JavaScript object would put in another order.
-fn saved_with(ids: [Str]) -> Text {
+// The starter, with an oddly typed link and name under each of these ids. A JavaScript object would
+// put ids such as "10" and "9" in another order.
+fn text_with_entries(ids: [Str]) -> Text {
   var web = starter.web()
   for id in ids {
     source: Text = " ᐊᑖᑕ  e\u{301} \"{id}\" "
@@ -132,24 +135,23 @@ fn saved_with(ids: [Str]) -> Text {
 }
 
 test "a web that a copy replaced comes back letter for letter, and in the same order" {
-  (ours, theirs) = (saved_with(["9", "10", "2"]), saved_with(["2", "9", "10"]))
+  (ours, theirs) = (text_with_entries(["9", "10", "2"]), text_with_entries(["2", "9", "10"]))
   tab = open_in("Winter")
-  tab.store(:unsent, "food-web", ours)
-  open_file(tab, theirs.bytes)
-  tab.click("Replace")
-  expect tab.stored(:unsent, "food-web") == theirs
+  store_text(tab, ours)
+  open_copy(tab, theirs)
+  expect stored_text(tab) == theirs
   tab.reload()
   replace_by(tab, bring_back)
-  expect tab.stored(:unsent, "food-web") == ours
+  expect stored_text(tab) == ours
 }
 
 test "a tab that missed another's saves keeps, and brings back, the newest webs" {
   tab = open_with_ravens_kept()
-  tab.store(:unsent, "food-web", saved_with(["in use"]), is_heard: false)
-  tab.store(:unsent, storage_key, saved_with(["kept"]), is_heard: false)
+  store_text(tab, text_with_entries(["in use"]), is_heard: false)
+  tab.store(:unsent, kept_key, text_with_entries(["kept"]), is_heard: false)
   replace_by(tab, bring_back)
-  expect tab.stored(:unsent, "food-web") == saved_with(["kept"])
-  expect tab.stored(:unsent, storage_key) == saved_with(["in use"])
+  expect stored_text(tab) == text_with_entries(["kept"])
+  expect tab.stored(:unsent, kept_key) == text_with_entries(["in use"])
 }
 
 test "with no room to keep a web, the class is told first, and can go on or cancel" {
@@ -178,14 +180,9 @@ test "a web that there was no room for isn't offered, and the starter needs no r
   expect not is_offered(tab)
 }
 
-fn open_copy(tab: BrowserTab, web: FoodWeb) {
-  open_file(tab, web_file.to_text(web).bytes)
-  tab.click("Replace")
-}
-
 test "opening the same copy again leaves the kept web alone, unless ours has changed in between" {
   is_changed = each(false, true)
-  pupils = starter_after(it => add_bird(edit it, "1", "Ravens"))
+  pupils = web_file.to_text(starter_after(it => add_bird(edit it, "1", "Ravens")))
   tab = open_in("Winter")
   tab.click("Ringed seals")
   add_name(tab, "natsiq", "Anaana")
@@ -202,19 +199,17 @@ test "opening the same copy again leaves the kept web alone, unless ours has cha
     == [if is_changed { "ᓇᑦᑎᖅ nattiq" } else { "natsiq" }]
 }
 
-fn in_use(tab: BrowserTab) -> Text { tab.stored(:unsent, "food-web") else saved_with([]) }
-
 // All the ways back to an earlier web.
 fn ways_back(tab: BrowserTab) -> (Text?, Bool, Bool) {
-  (tab.stored(:unsent, storage_key), tab.is_enabled("Undo"), tab.is_enabled("Redo"))
+  (tab.stored(:unsent, kept_key), tab.is_enabled("Undo"), tab.is_enabled("Redo"))
 }
 
 test "any replacement keeps the work that it takes away, and loses nothing if it changes nothing" {
   set_time_limit(120s)
   var rng = random.new(u64(each(0..4))), met = Set<Bool>()
   (copies, blanks) = (
-    [saved_with(["1", "2"]), saved_with(["2", "1"])],
-    [saved_with([]), web_file.to_text(FoodWeb.empty())],
+    [text_with_entries(["1", "2"]), text_with_entries(["2", "1"])],
+    [web_file.to_text(starter.web()), web_file.to_text(FoodWeb.empty())],
   )
   tab = open_in("Winter")
   for _ in 0..30 {
@@ -225,7 +220,7 @@ test "any replacement keeps the work that it takes away, and loses nothing if it
       else => {}
     }
 
-    (was, ways) = (in_use(tab), ways_back(tab))
+    (was, ways) = (stored_text(tab), ways_back(tab))
     match rng.below(8) {
       0 => choose(tab, "Go back to the starter")
       1 => choose(tab, "Start an empty web")
@@ -235,8 +230,8 @@ test "any replacement keeps the work that it takes away, and loses nothing if it
     }
 
     tab.click("Replace")
-    met.add(in_use(tab) == was)
-    if in_use(tab) == was {
+    met.add(stored_text(tab) == was)
+    if stored_text(tab) == was {
       expect ways_back(tab) == ways
     } else {
       expect ways_back(tab) == (if blanks.has(was) { ways.0 } else { was }, true, false)
@@ -248,12 +243,11 @@ test "any replacement keeps the work that it takes away, and loses nothing if it
 
 test "a replacement that changes nothing needs no room" {
   tab = open_with_ravens_kept()
-  (was, ways) = (in_use(tab), ways_back(tab))
+  (was, ways) = (stored_text(tab), ways_back(tab))
   tab.set_storage_full(true)
-  open_file(tab, was.bytes)
-  tab.click("Replace")
+  open_copy(tab, was)
   expect tab.count(css("dialog, [role=alert]")) == 0
-  expect in_use(tab) == was and ways_back(tab) == ways
+  expect stored_text(tab) == was and ways_back(tab) == ways
 }
 
 test "opening a copy of work that couldn't be saved saves it, and leaves the kept web alone" {
@@ -262,8 +256,7 @@ test "opening a copy of work that couldn't be saved saves it, and leaves the kep
   add_species(tab, "Eiders")
   tab.click("Save a copy now")
   tab.set_storage_full(false)
-  open_file(tab, tab.downloads()[0].body)
-  tab.click("Replace")
+  open_copy(tab, tab.downloads()[0].body)
   tab.reload()
   expect added(tab) == ["Hares", "Eiders"]
   replace_by(tab, bring_back)

@@ -6,7 +6,8 @@ import ../rules/species { Species, Spot }
 import ../rules/starter
 import ../rules/web_file
 import ../steps {
-  add_link, add_name, add_species, ask, choose, open_in, problem, tokens, trail, verdict,
+  add_link, add_name, add_species, ask, choose, kept_key, open_in, problem, store_web, stored_web,
+  tokens, trail, verdict,
 }
 
 with test_tabs
@@ -42,13 +43,8 @@ fn press(tab: BrowserTab, title: Str) { tab.click(css("label .title", text: titl
 
 fn counted(tab: BrowserTab) -> Text { tab.texts(css(".counts"))[0] }
 
-fn saved(tab: BrowserTab) -> FoodWeb {
-  text = tab.stored(:unsent, "food-web") else return starter.web()
-  web_file.from_text(text) else panic("what was saved can't be read")
-}
-
 fn sizes(tab: BrowserTab) -> (Int, Int, Int) {
-  web = saved(tab)
+  web = stored_web(tab)
   (web.species.size, web.links.size, web.names.size)
 }
 
@@ -78,7 +74,7 @@ test "a copy's work is listed whole, can be canceled, and is added as one step f
   list(tab, with_ravens())
   tab.click("Add")
   expect sizes(tab) == (20, 27, 21) and is_labeled(tab, "Ravens", " tulugaQ ")
-  expect saved(tab).names.values().last() == name_for("a1", " tulugaQ ", "Anaana")
+  expect stored_web(tab).names.values().last() == name_for("a1", " tulugaQ ", "Anaana")
 
   list(tab, with_ravens())
   expect tab.is_visible("There's nothing new to add.") and tab.is_disabled("Add")
@@ -109,7 +105,7 @@ test "copies are taken in the order of their names, and one that can't be opened
     == ["ravens in b.json are the Ravens in a.json."]
   tab.click("Add")
   expect sizes(tab) == (21, 27, 22) and tokens(tab)[19..] == ["Ravens", "Ptarmigan"]
-  expect (saved(tab).species["a1"].spot.x - saved(tab).species["b1"].spot.x).abs() > 100
+  expect (stored_web(tab).species["a1"].spot.x - stored_web(tab).species["b1"].spot.x).abs() > 100
   expect is_labeled(tab, "Ravens", "tulugaq")
   expect names_on_card(tab, "Ravens") == ["tulugaQ", "tulugaq"]
 }
@@ -207,7 +203,7 @@ test "another version of a link is shown beside ours, and arrives just as it was
 
   tab = open_in("Winter")
   ours = starter_after(it => it.put_link("1", in_winter("wolf", "lemming", "Ataata")))
-  tab.store(:unsent, "food-web", web_file.to_text(ours))
+  store_web(tab, ours)
   list(tab, starter_after(it => it.put_link("1", theirs)))
   expect tab.texts(css("dialog li:not(:has(:checked)) > *")) == [
     "Wolves eat Arctic foxes Winter, Summer Two pups Who told us: ᐊᑖᑕ a In a.json",
@@ -216,7 +212,7 @@ test "another version of a link is shown beside ours, and arrives just as it was
   expect tab.count(css("label .typed"), showing: " ᐊᑖᑕ  a") == 1
   press(tab, "Wolves eat Arctic foxes")
   tab.click("Add")
-  expect saved(tab).links.values() == ours.links.values() + [theirs]
+  expect stored_web(tab).links.values() == ours.links.values() + [theirs]
 }
 
 fn with_seals_called(text: Str) -> FoodWeb {
@@ -379,7 +375,7 @@ test "the list says who a renamed living thing is, and why a link to itself can'
     "This can't be added: both ends are Wolves here, and a link joins two different living things.",
   ]
   tab.click("Add")
-  expect sizes(tab) == (19, 26, 20) and saved(tab).species == starter.web().species
+  expect sizes(tab) == (19, 26, 20) and stored_web(tab).species == starter.web().species
   expect steps.has_arrow(tab, "lemming", "wolf")
 }
 
@@ -387,12 +383,12 @@ test "adding leaves the kept web alone, and isn't called done if it couldn't be 
   is_full = each(true, false)
   tab = open_in("Winter")
   kept = web_file.to_text(starter_after(it => it.remove_species("wolf")))
-  tab.store(:unsent, "kept-web", kept)
+  tab.store(:unsent, kept_key, kept)
   list(tab, with_ravens())
   tab.set_storage_full(is_full)
   tab.click("Add")
   expect tab.screen().contains("Added 1 living thing, 1 link and 1 name.") == (not is_full)
-  expect tab.is_visible("Save a copy now") == is_full and tab.stored(:unsent, "kept-web") == kept
+  expect tab.is_visible("Save a copy now") == is_full and tab.stored(:unsent, kept_key) == kept
 }
 
 const updated = "Another tab has saved, so this list has been brought up to date."
@@ -421,9 +417,9 @@ test "after a save that this tab hadn't heard of, Add first updates the list, an
   list(tab, with_ravens())
   press(tab, "Ravens eat Lemmings")
   theirs = starter_after(it => add_bird(edit it, "1", "RAVENS"))
-  tab.store(:unsent, "food-web", web_file.to_text(theirs), is_heard: false)
+  store_web(tab, theirs, is_heard: false)
   tab.click("Add")
-  expect saved(tab) == theirs and problem(tab) == ["{updated} Nothing has been added yet."]
+  expect stored_web(tab) == theirs and problem(tab) == ["{updated} Nothing has been added yet."]
   expect ticked(tab) == ["tulugaQ for RAVENS"] and unticked(tab) == ["RAVENS eat Lemmings"]
   tab.click("Add")
   expect sizes(tab) == (20, 25, 21)

@@ -1,5 +1,7 @@
 import test_tabs { BrowserTab, css, open_tab, role }
-import ../steps { add_link, add_name, add_species, choose, open_file, open_in, tokens }
+import ../steps {
+  add_link, add_name, add_species, choose, open_copy, open_file, open_in, store_text, tokens,
+}
 
 with test_tabs
 
@@ -10,8 +12,7 @@ test "a copy opens on another computer, with its names as they were typed" {
   choose(tab, "Save a copy")
 
   other = open_tab("/", browser: "library")
-  open_file(other, tab.downloads()[0].body)
-  other.click("Replace")
+  open_copy(other, tab.downloads()[0].body)
   other.click("Ravens")
   other.click(css(".names .entry button"))
   expect other.value("Local name") == " ᑐᓗᒐᖅ  Tulugaq"
@@ -54,7 +55,7 @@ test "when the browser can't save, the page says so, and a copy has the change" 
 test "saved text that can't be read is reported, and can be rescued" {
   tab = open_in("Winter")
   expect tab.count(role(:alert)) == 0
-  tab.store(:unsent, "food-web", `{"species": "nanuq`)
+  store_text(tab, `{"species": "nanuq`)
   tab.reload()
   tab.click("Download what was saved")
   expect tab.downloads()[0].body == `{"species": "nanuq`.bytes
@@ -106,7 +107,7 @@ const damaged = `{"species": "nanuq`
 
 fn open_damaged() -> BrowserTab {
   tab = open_in("Winter")
-  tab.store(:unsent, "food-web", damaged)
+  store_text(tab, damaged)
   tab.reload()
   tab
 }

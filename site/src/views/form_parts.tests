@@ -1,5 +1,5 @@
 import test_tabs { BrowserTab, css }
-import ../steps { open_in, problem }
+import ../steps { open_in, problem, stored_text }
 
 with test_tabs
 
@@ -85,5 +85,5 @@ test "each name and source is refused if none of it can be seen, and is otherwis
   typed = "{unseen}{each("ᖅ", "\u{301}")}{unseen}"
   tab.type(field, typed)
   tab.click("Save")
-  expect (tab.stored(:unsent, "food-web") else "").contains("\"{typed}\"")
+  expect stored_text(tab).contains("\"{typed}\"")
 }

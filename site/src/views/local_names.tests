@@ -1,7 +1,7 @@
 import test_tabs { css }
 import ../rules/starter
 import ../rules/web_file
-import ../steps { add_name, choose, open_file, open_in, problem }
+import ../steps { add_name, choose, open_copy, open_in, problem }
 
 with test_tabs
 
@@ -94,8 +94,7 @@ test "a saved web whose name and source are only a zero-width space opens, with 
     .replace("ᐊᐅᔭᖅ aujaq", "\u{200b}")
     .replace("Starter lesson", "\u{200b}")
   tab = open_in("Summer")
-  open_file(tab, saved.bytes)
-  tab.click("Replace")
+  open_copy(tab, saved)
   tab.reload()
   choose(tab, "Save a copy")
   expect tab.downloads()[0].text() == saved

@@ -2,8 +2,7 @@ import test_tabs { BoundingBox, BrowserTab, css }
 import ../rules/food_web { Link }
 import ../rules/seasons { Season }
 import ../rules/small_webs { web_with }
-import ../rules/web_file
-import ../steps { add_link, add_name, open_in }
+import ../steps { add_link, add_name, open_in, store_web }
 
 with test_tabs
 
@@ -105,7 +104,7 @@ test "whichever seasons a link has, it's found by their words, and by no other s
       web.put_link("{number}", Link { eater: "1", food: "2", seasons: chosen, source: "{number}" })
     }
 
-    tab.store(:unsent, "food-web", web_file.to_text(web))
+    store_web(tab, web)
     for season in Season.all {
       tab.type(css(".links input[type=search]"), season.label)
       expected = web.links.values().filter(link => {
