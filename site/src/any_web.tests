@@ -5,7 +5,7 @@ import random
 import test_tabs { BrowserTab, css, open_tab }
 import ./rules/answers { Shift, Verdict }
 import ./rules/seasons { Season }
-import ./rules/small_webs { name_for, web_of }
+import ./rules/small_webs { name_for, web_of_links }
 import ./steps { mark_in, store_web, stored_text }
 
 with test_tabs
@@ -34,7 +34,7 @@ fn save_from_another_tab(tab: BrowserTab, tellings: [Told], names: [(Animal, Tex
     (it.eater.name, it.food.name, if it.is_in_summer { Season.summer } else { Season.winter })
   })
 
-  var web = web_of(Animal.all.map(it => (it.name, "moss", Season.spring)) + told)
+  var web = web_of_links(Animal.all.map(it => (it.name, "moss", Season.spring)) + told)
   for index, (animal, text) in names {
     web.put_name("{index}", name_for(animal.name, text, "Anaana"))
   }

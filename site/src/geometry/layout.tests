@@ -1,10 +1,10 @@
 import ../rules/seasons { Season }
-import ../rules/small_webs { web_of }
+import ../rules/small_webs { web_of_links }
 
 test "however much food there is, it's below the center, in the picture and apart" {
   (count, frame) = (each(1, 2, 6, 7, 13, 40), each(Frame.wide, Frame.tall))
   food = List.filled_by(count, i => "A rather long name for food {i}")
-  web = web_of(food.map(name => ("raven", name[..], Season.winter)))
+  web = web_of_links(food.map(name => ("raven", name[..], Season.winter)))
   tokens = centered(web, frame, "raven", [], food)
   expect tokens.size == count + 1
   for name in food {
@@ -16,7 +16,7 @@ test "however much food there is, it's below the center, in the picture and apar
 }
 
 test "something that's both food and eater is drawn once, above" {
-  web = web_of([("char", "cod", :summer), ("cod", "char", :summer)])
+  web = web_of_links([("char", "cod", :summer), ("cod", "char", :summer)])
   tokens = centered(web, :wide, "cod", ["char"], ["char"])
   expect tokens.size == 2 and tokens["char"].center.y < tokens["cod"].center.y
 }

@@ -4,7 +4,9 @@ import ./entries
 import ./food_web { Id, Link, LocalName }
 import ./offer { Offer }
 import ./seasons { Season }
-import ./small_webs { as_copies, correct_name, name_for, starter_after, web_with }
+import ./small_webs {
+  as_copies, correct_name, name_for, starter_after, web_of_species, with_seals_called,
+}
 import ./ticks { Ticks }
 import ./starter
 
@@ -22,10 +24,6 @@ fn after_adding(take ours: FoodWeb, webs: [FoodWeb], ticks_all: Bool = false) ->
 
 fn seal_names(web: FoodWeb) -> List<Text> {
   web.names_for(:species("seal")).map((_, name) => name.text)
-}
-
-fn with_seals_called(text: Str) -> FoodWeb {
-  starter_after(it => correct_name(edit it, "seal", text))
 }
 
 test "two families' corrections of a starter name are both kept, together or one at a time" {
@@ -76,7 +74,7 @@ fn random_web(seed: u64) -> FoodWeb {
     if rng.below(2) == 0 { rows.push((id, names[rng.below(7)])) }
   }
 
-  var web = web_with(rows)
+  var web = web_of_species(rows)
   for _ in 0..rows.size * 2 {
     (id, source) = ("{rng.below(6)}", words[rng.below(2)])
     (eater, food) = (rows[rng.below(rows.size)].0, rows[rng.below(rows.size)].0)
@@ -89,11 +87,9 @@ fn random_web(seed: u64) -> FoodWeb {
   web
 }
 
-// The ticket's rules, as plain searches that share no code with the page's.
-fn by_the_ticket(
-  ours: FoodWeb,
-  webs: [FoodWeb],
-) -> (List<(Id, Text)>, List<Link>, List<LocalName>) {
+// The living things, links and names that adding everything should leave. It follows the rules in
+// README.md's "Adding from copies", as plain searches that share no code with the page's.
+fn plain_model(ours: FoodWeb, webs: [FoodWeb]) -> (List<(Id, Text)>, List<Link>, List<LocalName>) {
   var things: List<(Id, Text)> = ours.species.map((id, it) => (id, it.name))
   var links = ours.links.values(), names = ours.names.values()
   for web in webs {
@@ -135,13 +131,13 @@ fn who(things: [(Id, Text)], webs: [FoodWeb], web: FoodWeb, id: Id) -> Id? {
   none
 }
 
-test "adding all of any copies does as the ticket says, and leaves nothing new in them" (
+test "adding all of any copies agrees with a plain model, and leaves nothing new in them" (
   seed: u32,
 ) {
   webs = List.filled_by(4, i => random_web(u64(seed) * 4 + u64(i)))
   (ours, copies) = (webs[0], webs[1..])
   web = after_adding(ours, copies, ticks_all: true)
-  (things, links, names) = by_the_ticket(ours, copies)
+  (things, links, names) = plain_model(ours, copies)
   expect web.species.map((id, it) => (id, "{it.name}")) == things
   expect web.links.values() == links and web.names.values() == names
   expect Offer(web, as_copies(copies)).has_nothing_new()

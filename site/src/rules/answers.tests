@@ -1,11 +1,11 @@
-import ./small_webs { web_of }
+import ./small_webs { web_of_links }
 
 fn ask(web: FoodWeb, shift: Shift, species: Id, season: Season) -> Map<Id, Answer> {
   answer(web, Question { change: Change { species, shift }, season })
 }
 
 fn sea() -> FoodWeb {
-  web_of([
+  web_of_links([
     ("seal", "cod", :summer),
     ("seal", "amphipod", :summer),
     ("cod", "amphipod", :summer),
@@ -31,7 +31,7 @@ test "routes that disagree make the answer uncertain, and both are kept" {
 }
 
 test "two routes don't outvote one" {
-  web = web_of([
+  web = web_of_links([
     ("fox", "goose", :summer),
     ("fox", "lemming", :summer),
     ("goose", "plant", :summer),
@@ -63,7 +63,7 @@ type Small = Int where 0 <= it <= 4
 test "opposite routes always have a disagreement to show" (pairs: List<(Small, Small)>) {
   names = ["a", "b", "c", "d", "e"]
   links = pairs.filter(((eater, food)) => eater != food)
-  web = web_of(links.map(((eater, food)) => (names[eater], names[food], Season.summer)))
+  web = web_of_links(links.map(((eater, food)) => (names[eater], names[food], Season.summer)))
   for _, found in ask(web, :fewer, "a", :summer) {
     expect Set.of(found.rising + found.falling).size == found.rising.size + found.falling.size
     rising = found.rising.first() else continue

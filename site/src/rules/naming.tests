@@ -1,8 +1,8 @@
-import ./small_webs { name_for, web_with }
+import ./small_webs { name_for, web_of_species }
 
 // Each row is a living thing's id and a local name for it, oldest first.
 fn fish_named(rows: [(Str, Str)]) -> FoodWeb {
-  var web = web_with([("cod", "Cod"), ("char", "Char"), ("trout", "Trout")])
+  var web = web_of_species([("cod", "Cod"), ("char", "Char"), ("trout", "Trout")])
   for index, (id, text) in rows { web.put_name("{index}", name_for(id, text, "Anaana")) }
   web
 }

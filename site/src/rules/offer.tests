@@ -1,4 +1,4 @@
-import ./small_webs { add_bird, as_copies, in_winter, name_for, starter_after }
+import ./small_webs { add_living_thing, as_copies, in_winter, name_for, starter_after }
 
 fn offered(ours: FoodWeb, webs: [FoodWeb]) -> List<(Text, Entry)> {
   Offer(ours, as_copies(webs)).rows.map(row => (row.file, row.entry))
@@ -41,7 +41,7 @@ test "a name is only here if it's for the same thing, from the same source, lett
 
 test "what's repeated is offered once, even on living things that were added separately" {
   webs = [("1", "Ravens"), ("2", " ravens")].map(((id, name)) => starter_after(it => {
-    add_bird(edit it, id, name)
+    add_living_thing(edit it, id, name)
     it.put_link(id, in_winter(id, "lemming", "Anaana"))
   }))
 
@@ -63,7 +63,7 @@ test "a repeated name is known as a version of ours, whichever copy shows that" 
 test "the starter's entries are still the starter's on Wolves that we have added again" {
   ours = starter_after(it => {
     it.remove_species("wolf")
-    add_bird(edit it, "1", "Wolves")
+    add_living_thing(edit it, "1", "Wolves")
   })
 
   expect Offer(ours, as_copies([starter.web()])).rows
@@ -74,7 +74,7 @@ test "the starter's entries are still the starter's on Wolves that we have added
 test "a link whose ends are one living thing is reported once, and isn't offered" {
   link = in_winter("1", "wolf", "Ataata")
   theirs = starter_after(it => {
-    add_bird(edit it, "1", "WOLVES")
+    add_living_thing(edit it, "1", "WOLVES")
     it.put_link("2", link)
   })
 

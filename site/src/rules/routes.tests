@@ -1,4 +1,4 @@
-import ./small_webs { web_of }
+import ./small_webs { web_of_links }
 
 // Writes each route as the places it reaches, with ">" before an eater and "<" before a food.
 fn written(routes: [Route]) -> List<Text> {
@@ -8,7 +8,7 @@ fn written(routes: [Route]) -> List<Text> {
 }
 
 test "routes go up to eaters and down to food, shortest first, as far as three links" {
-  web = web_of([
+  web = web_of_links([
     ("seal", "cod", :winter),
     ("bear", "seal", :winter),
     ("cod", "copepod", :winter),
@@ -21,17 +21,17 @@ test "routes go up to eaters and down to food, shortest first, as far as three l
 }
 
 test "a route stops at a link that's out of season" {
-  web = web_of([("seal", "cod", :winter), ("bear", "seal", :spring)])
+  web = web_of_links([("seal", "cod", :winter), ("bear", "seal", :spring)])
   expect written(routes_from(web, :winter, "cod")) == [">seal"]
   expect routes_from(web, :spring, "cod").is_empty()
 }
 
 test "a link that two people have told of is still one route" {
-  web = web_of([("seal", "cod", :winter), ("seal", "cod", :winter)])
+  web = web_of_links([("seal", "cod", :winter), ("seal", "cod", :winter)])
   expect written(routes_from(web, :winter, "cod")) == [">seal"]
 }
 
 test "two that eat each other have a route each way, and neither comes back" {
-  web = web_of([("char", "cod", :summer), ("cod", "char", :summer)])
+  web = web_of_links([("char", "cod", :summer), ("cod", "char", :summer)])
   expect written(routes_from(web, :summer, "cod")) == [">char", "<char"]
 }

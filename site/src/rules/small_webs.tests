@@ -5,9 +5,9 @@ import ./seasons { Season }
 import ./species { Species, Spot }
 import ./starter
 
-// Each row is an eater, its food, and the one season of that link. Each living thing's id is also
-// its name.
-pub fn web_of(rows: [(Str, Str, Season)]) -> FoodWeb {
+// A web with these links and the living things at their ends, whose ids are also their names. Each
+// row is an eater, its food, and the one season of that link.
+pub fn web_of_links(rows: [(Str, Str, Season)]) -> FoodWeb {
   var web = FoodWeb.empty()
   for index, (eater, food, season) in rows {
     for name in [eater, food] {
@@ -21,14 +21,15 @@ pub fn web_of(rows: [(Str, Str, Season)]) -> FoodWeb {
   web
 }
 
-// A web with no links. Each row is a living thing's id and its name.
-pub fn web_with(rows: [(Str, Str)]) -> FoodWeb {
+// A web with these living things and no links. Each row is a living thing's id and its name.
+pub fn web_of_species(rows: [(Str, Str)]) -> FoodWeb {
   var web = FoodWeb.empty()
-  for (id, name) in rows { add_bird(edit web, id, name) }
+  for (id, name) in rows { add_living_thing(edit web, id, name) }
   web
 }
 
-pub fn add_bird(edit web: FoodWeb, id: Str, name: Str) {
+// Whatever it's called, it's drawn as a raven, in the air.
+pub fn add_living_thing(edit web: FoodWeb, id: Str, name: Str) {
   web.put_species(id, Species {
     name,
     picture: :raven,
@@ -55,6 +56,11 @@ pub fn starter_after<E>(work: fn(edit FoodWeb) fails E) -> FoodWeb fails E {
 pub fn correct_name(edit web: FoodWeb, id: Str, text: Str) {
   was = web.names[id]
   web.put_name(id, LocalName { ..was, text, source: "Anaana" }, seen: was)
+}
+
+// The starter, with its name for the seals corrected.
+pub fn with_seals_called(text: Str) -> FoodWeb {
+  starter_after(it => correct_name(edit it, "seal", text))
 }
 
 // Their files are a.json, b.json and so on.

@@ -1,5 +1,7 @@
 import ./food_web { FoodWeb }
-import ./small_webs { as_copies, correct_name, in_winter, name_for, starter_after }
+import ./small_webs {
+  as_copies, correct_name, in_winter, name_for, starter_after, with_seals_called,
+}
 import ./species { Spot }
 
 // The ids of the ticked living things, and of the ticked links and names.
@@ -66,8 +68,8 @@ test "an old version stays unticked if ours is removed while the list is open" {
 }
 
 test "a copy's correction is unticked if we make our own while the list is open" {
-  copies = as_copies([starter_after(it => correct_name(edit it, "seal", "natsiq"))])
-  later = Offer(starter_after(it => correct_name(edit it, "seal", "nattik")), copies)
+  copies = as_copies([with_seals_called("natsiq")])
+  later = Offer(with_seals_called("nattik"), copies)
   expect ids(Ticks(Offer(starter.web(), copies)), later).1 == []
 }
 

@@ -1,4 +1,4 @@
-import ./small_webs { web_of }
+import ./small_webs { web_of_links }
 
 const fewer_cod = Change { species: "cod", shift: :fewer }
 
@@ -18,7 +18,7 @@ test "a trail carries its question forward and back" {
 }
 
 test "a removed stop is skipped, but a removed start ends the trail" {
-  var web = web_of([("seal", "cod", :winter), ("fox", "seal", :winter)])
+  var web = web_of_links([("seal", "cod", :winter), ("fox", "seal", :winter)])
   expect walked().within(web).stops == ["cod", "seal", "fox"]
   expect walked().within(web).change() == fewer_cod
   web.remove_species("cod")

@@ -54,7 +54,7 @@ fn typings_of(entry: Entry, history: [(Entry, Typings)]) -> Typings {
 
 fn overlap(a: Typings, b: Typings) -> Bool { a.any(it => b.has(it)) }
 
-// Checks the list against the ticket's words, and then adds about half of it.
+// Checks the list against README.md's rules on versions, and then adds about half of it.
 fn Computer.add_from(edit self, copies: [Computer], seed: u64) {
   starters = entries_of(new_computer().web).map(it => it.1)
   theirs = copies.flat_map(it => it.history())

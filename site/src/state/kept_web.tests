@@ -1,7 +1,7 @@
 import random
 import test_tabs { BrowserTab, css }
 import ../rules/food_web { Link, LocalName }
-import ../rules/small_webs { add_bird, starter_after }
+import ../rules/small_webs { add_living_thing, starter_after }
 import ../steps {
   add_link, add_name, add_species, choose, has_arrow, kept_key, open_copy, open_file, open_in,
   store_text, stored_text, tokens,
@@ -182,7 +182,7 @@ test "a web that there was no room for isn't offered, and the starter needs no r
 
 test "opening the same copy again leaves the kept web alone, unless ours has changed in between" {
   is_changed = each(false, true)
-  pupils = web_file.to_text(starter_after(it => add_bird(edit it, "1", "Ravens")))
+  pupils = web_file.to_text(starter_after(it => add_living_thing(edit it, "1", "Ravens")))
   tab = open_in("Winter")
   tab.click("Ringed seals")
   add_name(tab, "natsiq", "Anaana")

@@ -1,7 +1,9 @@
 import test_tabs { BrowserTab, css }
 import ../rules/food_web { FoodWeb }
 import ../rules/seasons { Season }
-import ../rules/small_webs { add_bird, correct_name, in_winter, name_for, starter_after }
+import ../rules/small_webs {
+  add_living_thing, in_winter, name_for, starter_after, with_seals_called,
+}
 import ../rules/species { Species, Spot }
 import ../rules/starter
 import ../rules/web_file
@@ -14,7 +16,7 @@ with test_tabs
 
 fn with_ravens() -> FoodWeb {
   starter_after(it => {
-    add_bird(edit it, "a1", "Ravens")
+    add_living_thing(edit it, "a1", "Ravens")
     it.put_name("a2", name_for("a1", " tulugaQ ", "Anaana"))
     it.put_link("a3", in_winter("a1", "lemming", "Anaana"))
   })
@@ -86,8 +88,8 @@ test "a copy's work is listed whole, can be canceled, and is added as one step f
 
 test "copies are taken in the order of their names, and one that can't be opened is named" {
   second = starter_after(it => {
-    add_bird(edit it, "b1", "Ptarmigan")
-    add_bird(edit it, "b2", " ravens")
+    add_living_thing(edit it, "b1", "Ptarmigan")
+    add_living_thing(edit it, "b2", " ravens")
     it.put_name("b3", name_for("b2", "tulugaq", "Ataata"))
     it.put_link("b4", in_winter("b2", "lemming", "Anaana"))
     it.put_link("b5", in_winter("b2", "lemming", "anaana"))
@@ -186,7 +188,7 @@ test "another version of a name is shown beside ours, and adding it keeps both" 
   expect names_on_card(tab, "Caribou") == ["ᑐᒃᑐ tuktu", "tuktu", "tuktuu"]
 
   tab.click("Whole web")
-  list(tab, starter_after(it => correct_name(edit it, "seal", "natsiq")))
+  list(tab, with_seals_called("natsiq"))
   expect ticked(tab) == ["natsiq for Ringed seals"]
   expect tab.texts(css(".ours .title")) == ["ᓇᑦᑎᖅ nattiq for Ringed seals"]
   tab.click("Add")
@@ -213,10 +215,6 @@ test "another version of a link is shown beside ours, and arrives just as it was
   press(tab, "Wolves eat Arctic foxes")
   tab.click("Add")
   expect stored_web(tab).links.values() == ours.links.values() + [theirs]
-}
-
-fn with_seals_called(text: Str) -> FoodWeb {
-  starter_after(it => correct_name(edit it, "seal", text))
 }
 
 fn remove_seals_starter_name(tab: BrowserTab) {
@@ -344,7 +342,7 @@ test "a version that can't be added is still one of two" {
     (
       Text(file),
       web_file.to_text(starter_after(it => {
-        add_bird(edit it, "1", "WOLVES")
+        add_living_thing(edit it, "1", "WOLVES")
         it.put_link("2", in_winter("wolf", food, "Ataata"))
       })),
     )
@@ -361,7 +359,7 @@ test "the list says who a renamed living thing is, and why a link to itself can'
     wolves = it.species["wolf"]
     it.put_species("wolf", Species { ..wolves, name: "Grey wolves" }, seen: wolves)
     it.move_species("wolf", Spot { x: 300, y: 700 })
-    add_bird(edit it, "1", "Wolves")
+    add_living_thing(edit it, "1", "Wolves")
     it.put_link("2", in_winter("wolf", "lemming", "Ataata"))
     it.put_link("3", in_winter("1", "wolf", "Ataata"))
   })
@@ -416,7 +414,7 @@ test "after a save that this tab hadn't heard of, Add first updates the list, an
   tab = open_in("Winter")
   list(tab, with_ravens())
   press(tab, "Ravens eat Lemmings")
-  theirs = starter_after(it => add_bird(edit it, "1", "RAVENS"))
+  theirs = starter_after(it => add_living_thing(edit it, "1", "RAVENS"))
   store_web(tab, theirs, is_heard: false)
   tab.click("Add")
   expect stored_web(tab) == theirs and problem(tab) == ["{updated} Nothing has been added yet."]
@@ -446,7 +444,7 @@ test "a living thing that another tab removes is listed, and ticked if a ticked 
 fn pupils_copy(pupil: Int) -> FoodWeb {
   source = "Anaanatsiaq".repeat(6)
   starter_after(it => {
-    for bird in ["{pupil}a", "{pupil}b"] { add_bird(edit it, bird, "Birds {bird}") }
+    for bird in ["{pupil}a", "{pupil}b"] { add_living_thing(edit it, bird, "Birds {bird}") }
     for index, food in starter.web().species.keys()[..9] {
       it.put_link("{pupil} {index}", in_winter("{pupil}a", food, source))
       it.put_name("{pupil} {index}", name_for(food, "ᓇᑦᑎᖅ {pupil}", source))

@@ -1,7 +1,7 @@
 import test_tabs { BoundingBox, BrowserTab, css }
 import ../rules/food_web { Link }
 import ../rules/seasons { Season }
-import ../rules/small_webs { web_with }
+import ../rules/small_webs { web_of_species }
 import ../steps { add_link, add_name, open_in, store_web }
 
 with test_tabs
@@ -98,7 +98,7 @@ test "whichever seasons a link has, it's found by their words, and by no other s
 
   // Each number's six bits are a choice of seasons. The table only draws so many rows at once.
   for numbers in List.filled_by(63, i => i + 1).chunks(16) {
-    var web = web_with([("1", "Ravens"), ("2", "Mice")])
+    var web = web_of_species([("1", "Ravens"), ("2", "Mice")])
     for number in numbers {
       chosen = Season.all.filter(season => (number >> Int(season)) & 1 == 1)
       web.put_link("{number}", Link { eater: "1", food: "2", seasons: chosen, source: "{number}" })
