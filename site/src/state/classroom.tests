@@ -205,6 +205,17 @@ test "arrow presses on two living things are two steps" {
   expect stored_web(tab) == starter.web() and tab.is_disabled("Undo")
 }
 
+test "Undo has the last 200 steps" {
+  set_time_limit(120s)
+  tab = open_in("Winter")
+  for turn in 0..201 {
+    tab.press_in(["Belugas", "Arctic char"][turn % 2], ["down", "down", "up", "up"][turn % 4])
+  }
+
+  for _ in 0..200 { tab.click("Undo") }
+  expect tab.is_disabled("Undo") and stored_web(tab).species["beluga"].spot.y == 435
+}
+
 // A plain model of Undo. `stops` has each web that it should stop at, and `at` is the one in use.
 data Stops { stops: List<FoodWeb>, at: Int = 0, pressed_on: Text? = none }
 

@@ -92,6 +92,26 @@ test "Undo and Redo of bringing a web back leave the other one kept" {
   expect added(tab) == [kept]
 }
 
+test "Undo and Redo trade the two webs only at the step that brought one back" {
+  tab = open_with_ravens_kept()
+  (hares, ravens) = (stored_text(tab), tab.stored(:unsent, kept_key))
+  replace_by(tab, bring_back)
+  add_species(tab, "Eiders")
+  for (button, kept) in [
+    ("Undo", some(hares)),
+    ("Undo", ravens),
+    ("Undo", ravens),
+    ("Redo", ravens),
+    ("Redo", some(hares)),
+    ("Redo", some(hares)),
+  ] {
+    tab.click(button)
+    expect tab.stored(:unsent, kept_key) == kept
+  }
+
+  expect added(tab) == ["Ravens", "Eiders"]
+}
+
 test "no other Undo takes the kept web away" {
   tab = open_with_ravens_kept()
   tab.click("Undo")

@@ -1,5 +1,5 @@
 import test_tabs { BrowserTab, css }
-import ../rules/food_web { FoodWeb }
+import ../rules/food_web { FoodWeb, LocalName }
 import ../rules/seasons { Season }
 import ../rules/small_webs {
   add_living_thing, in_winter, name_for, starter_after, with_seals_called,
@@ -354,6 +354,9 @@ test "a version that can't be added is still one of two" {
   expect tab.texts(css(".other .title")) == ["Wolves eat WOLVES", "Wolves eat Lemmings"]
 }
 
+const why_not =
+  "This can't be added: both ends are Wolves here, and a link joins two different living things."
+
 test "the list says who a renamed living thing is, and why a link to itself can't be added" {
   theirs = starter_after(it => {
     wolves = it.species["wolf"]
@@ -368,13 +371,63 @@ test "the list says who a renamed living thing is, and why a link to itself can'
   list(tab, theirs)
   expect tab.texts(css("[data-kind=other-names] p")) == ["Grey wolves in a.json are our Wolves."]
   expect ticked(tab) == ["Wolves eat Lemmings"]
-  expect tab.texts(css("li:has(:disabled) :is(.title, .why)")) == [
-    "Wolves eat Grey wolves",
-    "This can't be added: both ends are Wolves here, and a link joins two different living things.",
-  ]
+  expect tab.texts(css("li:has(:disabled) :is(.title, .why)"))
+    == ["Wolves eat Grey wolves", why_not]
   tab.click("Add")
   expect sizes(tab) == (19, 26, 20) and stored_web(tab).species == starter.web().species
   expect steps.has_arrow(tab, "lemming", "wolf")
+}
+
+// Its WOLVES have this id, and turn out to be our Wolves.
+fn with_wolves_eating_wolves(id: Str, source: Str) -> FoodWeb {
+  starter_after(it => {
+    add_living_thing(edit it, id, "WOLVES")
+    it.put_link(id, Link { eater: id, food: "wolf", seasons: [:winter, :summer], source })
+  })
+}
+
+test "a link that can't be added is listed once for each way that it was told" {
+  tab = open_in("Winter")
+  list_all(tab, [("a", "Ataata"), ("b", "Ataata"), ("c", "Anaana")].map(((id, source)) => {
+    ("{id}.json", web_file.to_text(with_wolves_eating_wolves(id, source)))
+  }))
+
+  expect tab.texts(css("dialog li")) == [
+    "WOLVES eat Wolves Winter, Summer Who told us: Ataata In a.json {why_not}",
+    "WOLVES eat Wolves Winter, Summer Who told us: Anaana In c.json {why_not}",
+  ]
+  expect tab.is_visible("There's nothing new to add.") and tab.is_disabled("Add")
+}
+
+test "a link that can't be added comes after those that can, without our version beside it" {
+  tab = open_in("Winter")
+  store_web(tab, starter_after(it => it.put_link("1", in_winter("wolf", "fox", "Ataata"))))
+  var theirs = with_wolves_eating_wolves("1", "Ataata")
+  theirs.put_link("2", in_winter("wolf", "lemming", "Ataata"))
+  list(tab, theirs)
+  expect tab.texts(css("dialog li .title")) == ["Wolves eat Lemmings", "WOLVES eat Wolves"]
+  expect tab.count(css("dialog li :disabled")) == 1 and tab.count(css("dialog li .why")) == 1
+}
+
+test "a link that couldn't be added is ticked once another tab has told its ends apart" {
+  tab = open_in("Winter")
+  list(tab, with_wolves_eating_wolves("1", "Ataata"))
+  expect unticked(tab) == ["WOLVES eat Wolves"]
+  store_web(tab, starter_after(it => add_living_thing(edit it, "1", "Sea wolves")))
+  expect ticked(tab) == ["Sea wolves eat Wolves"] and tab.count(css("dialog li .why")) == 0
+}
+
+test "new names for a living thing and a season are listed as typed, and added" {
+  tab = open_in("Winter")
+  list(tab, starter_after(it => {
+    it.put_name("1", name_for("seal", " natsiq ", "Anaana"))
+    it.put_name("2", LocalName { subject: :season(:winter), text: "ukiuk", source: "Ataata" })
+  }))
+
+  expect ticked(tab) == ["natsiq for Ringed seals", "ukiuk for Winter"]
+  expect tab.count(css("label .title"), showing: " natsiq  for Ringed seals") == 1
+  tab.click("Add")
+  expect tab.texts(css(".seasons [data-season=winter] .typed")) == ["ukiuk"]
 }
 
 test "adding leaves the kept web alone, and isn't called done if it couldn't be saved" {

@@ -1,6 +1,7 @@
 import test_tabs { BrowserTab, css, open_tab, role }
 import ../steps {
-  add_link, add_name, add_species, choose, open_copy, open_file, open_in, store_text, tokens,
+  add_link, add_name, add_species, ask, choose, open_copy, open_file, open_in, store_text, tokens,
+  trail,
 }
 
 with test_tabs
@@ -41,6 +42,19 @@ test "starting again asks first, says how to begin, and can be undone" {
   tab.click("What if?")
   tab.click("Undo")
   expect tokens(tab).size == 19
+}
+
+test "a replacement that changes nothing clears the trail, but only after a yes" {
+  tab = open_in("Winter")
+  ask(tab, "Arctic cod", "Ringed seals")
+  choose(tab, "Go back to the starter")
+  tab.click("Cancel")
+  expect trail(tab) == ["Fewer Arctic cod", "Ringed seals"]
+
+  choose(tab, "Go back to the starter")
+  tab.click("Replace")
+  expect trail(tab).is_empty() and tab.is_disabled("Undo")
+  expect tab.texts(css(".seasons [aria-pressed=true] b")) == ["Winter"]
 }
 
 test "when the browser can't save, the page says so, and a copy has the change" {

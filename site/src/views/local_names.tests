@@ -1,7 +1,7 @@
 import test_tabs { css }
 import ../rules/starter
 import ../rules/web_file
-import ../steps { add_name, choose, open_copy, open_in, problem }
+import ../steps { add_name, choose, open_copy, open_in, problem, remove_species, stored_text }
 
 with test_tabs
 
@@ -70,6 +70,20 @@ test "a name needs its text and its source" {
   tab.type("Who told us", "")
   tab.click("Save")
   expect problem(tab) == ["Say who told you this name."]
+}
+
+test "a name for a living thing that another tab has removed is refused, and stays in its form" {
+  (tab, other) = (open_in("Winter"), open_in("Winter"))
+  tab.click("Wolves")
+  tab.click("Add a local name")
+  tab.type("Local name", "amaruk")
+  tab.type("Who told us", "Ataata")
+  other.click("Wolves")
+  remove_species(other, "Wolves")
+  tab.click("Save")
+  expect problem(tab) == ["They have just been removed from the web."]
+  expect tab.value("Local name") == "amaruk" and tab.value("Who told us") == "Ataata"
+  expect not stored_text(tab).contains("amaruk")
 }
 
 test "a zero-width space is refused as a name or a source, and is kept inside one" {

@@ -138,6 +138,16 @@ test "two routes through the same animals aren't offered in the same words" {
   expect Set.of(choices(tab)).size == choices(tab).size
 }
 
+test "two routes through the same animals are told apart in local names too" {
+  tab = ask_where_char_eat_and_are_eaten()
+  tab.click("Use local names")
+  expect choices(tab).size == 6
+  expect choices(tab).filter(it => it.starts_with("Through ᐃᖃᓗᒃ iqaluk")) == [
+    "Through ᐃᖃᓗᒃ iqaluk, where ᐆᒐᖅ uugaq eat ᐃᖃᓗᒃ iqaluk and ᑭᖑᒃ kinguk eat ᐃᖃᓗᒃ iqaluk",
+    "Through ᐃᖃᓗᒃ iqaluk, where ᐃᖃᓗᒃ iqaluk eat ᐆᒐᖅ uugaq and ᐃᖃᓗᒃ iqaluk eat ᑭᖑᒃ kinguk",
+  ]
+}
+
 test "a list of routes that has to scroll still gives each button room for its words" {
   set_time_limit(120s)
   tab = ask_where_char_eat_and_are_eaten()

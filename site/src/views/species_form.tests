@@ -1,5 +1,5 @@
 import test_tabs { css }
-import ../steps { add_species, ask, open_in, problem, remove_species, tokens, trail }
+import ../steps { add_species, ask, open_in, problem, remove_species, stored_web, tokens, trail }
 
 with test_tabs
 
@@ -39,6 +39,20 @@ test "renaming keeps a living thing's links, names and place" {
   expect tab.count(css(".arrow")) == 4 and tab.texts(css(".names .name")) == ["ᐆᒐᖅ uugaq"]
   tab.click("Whole web")
   expect tab.attribute("Polar cod", "style") == place
+}
+
+test "a new habitat moves a living thing to a free place there, as one step for Undo" {
+  tab = open_in("Winter")
+  tab.click("Wolves")
+  tab.click("Change Wolves")
+  tab.type("Where it's drawn", "On the ice")
+  tab.click("Save")
+  moved = stored_web(tab).species["wolf"]
+  expect moved.habitat == :ice and (moved.spot.x, moved.spot.y) == (800, 250)
+  tab.click("Undo")
+  back = stored_web(tab).species["wolf"]
+  expect back.habitat == :land and (back.spot.x, back.spot.y) == (85, 310)
+  expect tab.is_disabled("Undo")
 }
 
 test "removing asks first, says what goes too, and can be undone and redone" {
