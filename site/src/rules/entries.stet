@@ -2,7 +2,7 @@
 import fnv
 import json { Json }
 import ./food_web { FoodWeb, Id, Link, LocalName }
-import ./seasons { Season }
+import ./seasons { Season, in_year_order }
 
 pub type Entry = link(Link) | name(LocalName)
 
@@ -40,10 +40,6 @@ pub spec fn says_the_same(a: Entry, b: Entry) -> Bool {
 
 pub proof fn gists_tell_entries_apart(a: Entry, b: Entry) {
   claim (a.gist() == b.gist()) == says_the_same(a, b)
-}
-
-pub fn in_year_order(chosen: [Season]) -> List<Season> {
-  Season.all.filter(season => chosen.has(season))
 }
 
 // The entry of the same kind that has this id in `web`.

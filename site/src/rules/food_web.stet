@@ -1,7 +1,7 @@
 // Everything that the class has recorded, and the only ways to change it.
 import json { Json }
 import ./seasons { Season }
-import ./species { Species, Spot, Words }
+import ./species { Species, Spot, Words, name_key }
 
 pub type Id = Text
 
@@ -55,6 +55,14 @@ pub fn FoodWeb.is_identical(self, other: FoodWeb) -> Bool {
 pub fn Link.involves(self, id: Str) -> Bool { @eater == id or @food == id }
 
 pub fn LocalName.is_for(self, id: Str) -> Bool { @subject is :species(named) and named == id }
+
+// What the page calls it. A living thing that isn't among these has no name.
+pub fn Subject.label(self, living_things: Map<Id, Species>) -> Text {
+  match self {
+    :species(id) => living_things.get(id)?.name else ""
+    :season(season) => season.label
+  }
+}
 
 // Whether saving `wanted` over `saved` would erase something that the person hasn't seen.
 fn is_unseen<T: Equal>(saved: T?, seen: T?, wanted: T) -> Bool {
@@ -171,6 +179,16 @@ pub fn FoodWeb.remove_name(edit self, id: Id) {
   claim @names.entry_list() == (old @names).entry_list().filter(entry => entry.key != id)
 
   @names.retain((other, _) => other != id)
+}
+
+// The first living thing, other than the one with this id, that has taken this name.
+pub fn FoodWeb.namesake(self, id: Id, name: Str) -> Species? {
+  key = name_key(name)
+  for other, species in @species {
+    if other != id and name_key(species.name) == key { return species }
+  }
+
+  none
 }
 
 // Whether anyone has said that `eater` eats `food` in this season.

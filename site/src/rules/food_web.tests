@@ -43,6 +43,12 @@ test "the newest local name is the one to show" {
   expect web.newest_name(:species("seal")) is none
 }
 
+test "a name is taken by another living thing, whatever its capitals and outer spaces" {
+  web = small_web()
+  expect web.namesake("new", " COD ") == animal("cod")
+  expect web.namesake("cod", " COD ") is none and web.namesake("new", "c od") is none
+}
+
 test "any name and source read back from JSON as they were typed" (typed: Text, teller: Text) {
   var web = small_web()
   name = LocalName { subject: :season(:winter), text: " ᐅ{typed} ", source: "{teller}ł " }

@@ -1,6 +1,6 @@
 // What an answer calls each living thing.
-import unicode
 import ./food_web { FoodWeb, Id }
+import ./species { name_key }
 
 // `is_local` says that the text begins with a local name, of which no letter may be changed.
 pub data Called { text: Text, is_local: Bool }
@@ -15,14 +15,16 @@ pub fn own_names(web: FoodWeb) -> Names {
   Map.of(web.species.keys(), id => (id, Called { text: web.species[id].name, is_local: false }))
 }
 
-// The form for a living thing would call one of these taken by the other.
+// Whether these are the same name.
 spec fn are_alike(a: Str, b: Str) -> Bool {
   opaque
   key_of(a) == key_of(b)
 }
 
-// It's optional for the proofs, to which it's none if there's no memory for the key.
-fn key_of(name: Str) -> Text? { unicode.name_key(name) }
+// This is just name_key, and it's never none when the page runs. A proof knows nothing about a call
+// that might run out of memory, as building a key might, unless its result is optional. So the
+// claims and the code here both get their keys this way (`stet doc PROVE-MORE.grows`).
+fn key_of(name: Str) -> Text? { name_key(name) }
 
 // Each has the local name that the picture has for it, or else its own. A local name that another
 // would be called too, apart from capitals and spaces at either end, is followed by its own, in

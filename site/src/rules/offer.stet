@@ -1,7 +1,8 @@
 // What some saved copies have that our web doesn't.
-import ./entries { Entry, Origin, are_related, entries_of, in_year_order }
+import ./entries { Entry, Origin, are_related, entries_of }
 import ./food_web { FoodWeb, Id, Link, LocalName }
 import ./roster { Newcomer, Roster, SavedCopy }
+import ./seasons { in_year_order }
 import ./starter
 import ./versions { Versions }
 

@@ -1,7 +1,7 @@
 // Works out which of our living things each one in a saved copy is, and which ones are new.
 import unicode
 import ./food_web { FoodWeb, Id }
-import ./species { Species }
+import ./species { Species, name_key }
 
 pub data SavedCopy { file: Text, web: FoodWeb }
 
@@ -12,14 +12,15 @@ pub type Roster {
   // Ours, and then those that are arriving.
   pub readonly everyone: Map<Id, Species> = Map(),
   pub readonly newcomers: Map<Id, Newcomer> = Map(),
-  // The first of everyone to have each name, by the key that the form compares names by.
+  // The first of everyone to have each name, by its name_key.
   holders: Map<Text, Id> = Map(),
   // The copies' other living things, each with the one whose name it had in its first copy.
   namesakes: Map<Id, Id> = Map(),
 }
 
 pub fn Roster.new(ours: FoodWeb, copies: [SavedCopy]) -> Roster {
-  // None of our living things arrives again, whether by how it began or by its name.
+  // None of our living things arrives again, whether by how it began or by its name. The claim
+  // names Unicode's key, and not our name_key, so that it would catch a slip there too.
   claim every id, newcomer in result.newcomers {
     every our_id, species in ours.species {
       id != our_id and unicode.name_key(newcomer.species.name) != unicode.name_key(species.name)
@@ -62,13 +63,13 @@ spec fn Roster.tells_from_newcomers(self, ours: FoodWeb) -> Bool {
 
 fn Roster.enroll(edit self, id: Id, species: Species) {
   @everyone[id] = species
-  key = unicode.name_key(species.name)
+  key = name_key(species.name)
   if not @holders.has(key) { @holders[key] = id }
 }
 
 fn Roster.meet(edit self, id: Id, species: Species, file: Str) {
   if @everyone.has(id) or @namesakes.has(id) { return }
-  if @holders.get(unicode.name_key(species.name)) is some(holder) {
+  if @holders.get(name_key(species.name)) is some(holder) {
     @namesakes[id] = holder
   } else {
     @enroll(id, species)
@@ -80,5 +81,5 @@ fn Roster.meet(edit self, id: Id, species: Species, file: Str) {
 // same one.
 pub fn Roster.identify(self, theirs: FoodWeb, id: Id) -> Id {
   if @everyone.has(id) { return id }
-  @holders.get(unicode.name_key(theirs.species[id].name)) else @namesakes[id]
+  @holders.get(name_key(theirs.species[id].name)) else @namesakes[id]
 }

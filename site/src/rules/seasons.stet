@@ -14,9 +14,13 @@ pub type Month = Int where 1 <= it <= 12
 
 pub fn in_month(month: Month) -> Season { Season.all[(month - 1) / 2] }
 
-// Names the seasons in the order of the year, whatever order they were chosen in.
+// The chosen seasons, each once, whatever order they were chosen in.
+pub fn in_year_order(chosen: [Season]) -> List<Season> {
+  Season.all.filter(season => chosen.has(season))
+}
+
 pub fn write_out(chosen: [Season]) -> Text {
-  Season.all.filter(season => chosen.has(season)).map(season => season.label).join(", ")
+  in_year_order(chosen).map(season => season.label).join(", ")
 }
 
 pub fn describe(chosen: [Season]) -> Text {

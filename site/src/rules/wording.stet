@@ -4,6 +4,7 @@ import unicode
 import ./answers { Answer, Shift, Verdict }
 import ./naming { Called }
 import ./routes { Way }
+import ./species { is_visible }
 
 pub table shift_label(shift: Shift) -> Str {
   :fewer => "Fewer"
@@ -107,7 +108,7 @@ pub fn told_apart(choices: [Text]) -> List<Text> {
 fn as_read(text: Str) -> Text {
   var seen = ""
   for c in text.chars {
-    if not c.is_space() and not unicode.is_default_ignorable(c) { seen.push_char(c) }
+    if is_visible(c) { seen.push_char(c) }
   }
 
   unicode.nfc(seen)

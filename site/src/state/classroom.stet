@@ -3,7 +3,7 @@ import storage
 import extra/undo
 import ../geometry/spots
 import ../rules/adding
-import ../rules/food_web { ChangedMeanwhile, FoodWeb, Id, Link, LocalName, Subject }
+import ../rules/food_web { ChangedMeanwhile, FoodWeb, Id, Link, LocalName }
 import ../rules/species { Species, Spot }
 import ../rules/starter
 import ../rules/ticks { Ticked }
@@ -57,13 +57,6 @@ pub fn unreadable_text() -> Text {
 }
 
 pub fn name_of(id: Id) -> Text { @web.species.get(id)?.name else "" }
-
-pub fn label_of(subject: Subject) -> Text {
-  match subject {
-    :species(id) => name_of(id)
-    :season(season) => season.label
-  }
-}
 
 pub fn put_species(id: Id, species: Species, seen: Species?) {
   change(it => it.put_species(id, species, seen))

@@ -2,7 +2,7 @@
 import widgets/dialog
 import widgets/toasts
 import ../rules/entries { Entry }
-import ../rules/food_web { Id, Link, Subject }
+import ../rules/food_web { Id, Link }
 import ../rules/offer { Listed, Loop, Row }
 import ../rules/roster { Newcomer }
 import ../rules/seasons
@@ -20,13 +20,6 @@ fn counts() -> Text {
 }
 
 fn name_of(id: Id) -> Text { gathering.listed.roster.everyone.get(id)?.name else "" }
-
-fn label_of(subject: Subject) -> Text {
-  match subject {
-    :species(id) => name_of(id)
-    :season(season) => season.label
-  }
-}
 
 fn add() {
   added = counts()
@@ -199,7 +192,8 @@ view EntryWords(entry: Entry) {
   match entry {
     :link(link) => <LinkWords eater={name_of(link.eater)} food={name_of(link.food)} link={link}/>
     :name(name) => {
-      <span class="typed title"><b>{name.text}</b>" for {label_of(name.subject)}"</span>
+      subject = name.subject.label(gathering.listed.roster.everyone)
+      <span class="typed title"><b>{name.text}</b>" for {subject}"</span>
       <Source source={name.source}/>
     }
   }

@@ -60,7 +60,7 @@ pub view NameForm(id: Id, subject: Subject) {
   }
 
   <FormDialog
-    title="A local name for {classroom.label_of(subject)}"
+    title="A local name for {subject.label(classroom.web.species)}"
     problem={@problem}
     can_remove={@saved is not none}
     on.save={save()}

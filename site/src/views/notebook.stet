@@ -97,7 +97,7 @@ view Pictured(id: Id) {
 view NameTable() {
   live rows = classroom.web.names.map((id, name) => NameRow {
     id,
-    subject: classroom.label_of(name.subject),
+    subject: name.subject.label(classroom.web.species),
     name: name.text,
     source: name.source,
   })

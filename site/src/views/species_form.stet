@@ -1,5 +1,4 @@
 // Adds a living thing, or changes or removes one.
-import unicode
 import widgets/dialog
 import ../geometry/spots
 import ../rules/food_web { ChangedMeanwhile, Id }
@@ -24,8 +23,8 @@ pub view SpeciesForm(id: Id) {
       return
     }
 
-    if namesake(id, typed) is some(other) {
-      @problem = "“{other}” is already in the web."
+    if classroom.web.namesake(id, typed) is some(other) {
+      @problem = "“{other.name}” is already in the web."
       return
     }
 
@@ -78,13 +77,6 @@ pub view SpeciesForm(id: Id) {
       }
     </fieldset>
   </FormDialog>
-}
-
-// Another living thing's name that only differs by its capitals or the spaces around it.
-fn namesake(id: Id, name: Str) -> Text? {
-  others =
-    classroom.web.species.keys().filter(other => other != id).map(other => classroom.name_of(other))
-  others.first_where(other => unicode.name_key(other) == unicode.name_key(name))
 }
 
 action remove(id: Id) {
