@@ -63,6 +63,16 @@ test "a correction counts as ours even if another computer typed the same thing 
   expect seal_names(after_adding(ours, [mistaken])) == ["ᓇᑦᑎᖅ nattiq", "natsiq"]
 }
 
+test "an added name's id has each of its origins, and is set apart if that id is taken" {
+  copies = ["1", "2"].map(id => with_name_typed(id, "natsiq"))
+  expect after_adding(starter.web(), copies).names.keys().last() == "1+2"
+  once = after_adding(starter.web(), [with_seals_called("natsiq")])
+  expect once.names.keys().last() == "seal~1534659293"
+  ours = with_name_typed("seal~1534659293", "natsik")
+  twice = after_adding(ours, [with_seals_called("natsiq")], ticks_all: true)
+  expect twice.names.keys().last() == "seal~1534659293~"
+}
+
 // There are so few ids and words that random webs often share and clash.
 fn random_web(seed: u64) -> FoodWeb {
   var rng = random.new(seed)

@@ -1,6 +1,7 @@
 // Links and local names, which travel from one web to another by the same rules.
 import fnv
 import json { Json }
+import ./entry_ids
 import ./food_web { FoodWeb, Id, Link, LocalName }
 import ./seasons { Season, in_year_order }
 
@@ -58,19 +59,20 @@ pub spec fn are_related(a: Set<Origin>, b: Set<Origin>) -> Bool {
   any origin in a { b.has(origin) }
 }
 
-// A correction keeps an entry's id, and free_id puts its origins in the one that it's added under.
+// What the entry with this id began as.
 pub fn Entry.origins(self, id: Id) -> Set<Origin> {
-  Set.of(id.cut('~').0.split('+').list().map(it => Origin { is_link: self is :link(_), id: it }))
+  is_link = self is :link(_)
+  Set.of(entry_ids.origins_in(id).map(origin => Origin { is_link, id: origin }))
 }
 
-// The id to add it to `web` under. It has several origins if several copies said the same thing. If
-// another version is there already, a `~` and a hash of what this one says set it apart.
+// The id to add it to `web` under, from which its origins can be read back.
 pub fn Entry.free_id(self, web: FoodWeb, origins: Set<Origin>) -> Id {
   claim if self is :link(_) { not web.links.has(result) } else { not web.names.has(result) }
 
-  id = origins.keys().map(it => it.id).join("+")
+  id = entry_ids.joining(origins.keys().map(it => it.id))
   if @counterpart(web, id) is none { return id }
-  var free = "{id}~{fnv.hash_32(json.encode(@gist()).bytes)}"
-  while @counterpart(web, free) is not none { free.add("~") }
+  hash = fnv.hash_32(json.encode(@gist()).bytes)
+  var free = entry_ids.set_apart(id, "{hash}")
+  while @counterpart(web, free) is not none { free = entry_ids.set_apart(free, "") }
   free
 }

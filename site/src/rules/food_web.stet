@@ -3,6 +3,7 @@ import json { Json }
 import ./seasons { Season }
 import ./species { Species, Spot, Words, name_key }
 
+// A link's or a name's id also says what it began as. entry_ids.stet sets out its form.
 pub type Id = Text
 
 // One person's or one lesson's word that `eater` eats `food`. A pair can have several links, since
