@@ -29,6 +29,13 @@ pub fn Entry.gist(self) -> Entry {
   :link(Link { ..link, seasons: in_year_order(link.seasons) })
 }
 
+pub fn gists_of(web: FoodWeb) -> Set<Entry> {
+  claim every _, link in web.links { result.has(Entry.link(link).gist()) }
+  claim every _, name in web.names { result.has(:name(name)) }
+
+  Set.of(entries_of(web).map(it => it.1.gist()))
+}
+
 // What it means for two entries to say the same thing.
 pub spec fn says_the_same(a: Entry, b: Entry) -> Bool {
   (:link(first), :link(second)) = (a, b) else return a == b

@@ -1,5 +1,5 @@
 // What some saved copies have that our web doesn't.
-import ./entries { Entry, Origin, are_related, entries_of }
+import ./entries { Entry, Origin, are_related, entries_of, gists_of }
 import ./food_web { FoodWeb, Id, Link, LocalName }
 import ./roster { Newcomer, Roster, SavedCopy }
 import ./seasons { in_year_order }
@@ -17,7 +17,7 @@ pub data Row {
   file: Text,
   // What it began as, in each copy that has it.
   origins: Set<Origin> = Set(),
-  is_starters: Bool = false,
+  is_in_starter: Bool = false,
   // Our own versions of it.
   ours: Set<Entry> = Set(),
 }
@@ -39,10 +39,10 @@ fn Listed.origins(self) -> Set<Origin> {
   }
 }
 
-fn Listed.is_starters(self) -> Bool {
+fn Listed.is_in_starter(self) -> Bool {
   match self {
-    :row(row) => row.is_starters
-    :looped(looped) => is_as_starter_has_it(:link(looped.link))
+    :row(row) => row.is_in_starter
+    :looped(looped) => starter.has_entry(:link(looped.link))
   }
 }
 
@@ -56,7 +56,7 @@ pub type Offer {
   positions: Versions<Int>,
 }
   claim every row in @rows {
-    row.is_starters or any version in @changed { identical(version, :row(row)) }
+    row.is_in_starter or any version in @changed { identical(version, :row(row)) }
   }
   claim every position in 0..@changed.size {
     if @changed[position] is :row(row) {
@@ -68,7 +68,7 @@ pub fn Offer.new(ours: FoodWeb, copies: [SavedCopy]) -> Offer {
   roster = Roster(ours, copies)
   (rows, loops) = (new_rows(ours, copies, roster), loops_in(copies, roster))
   listed = rows.map(it => Listed.row(it)) + loops.map(it => Listed.looped(it))
-  changed = listed.filter(it => not it.is_starters())
+  changed = listed.filter(it => not it.is_in_starter())
   var positions = Versions<Int>.empty()
   for position, version in changed { positions.add(position, version.origins()) }
 
@@ -77,15 +77,15 @@ pub fn Offer.new(ours: FoodWeb, copies: [SavedCopy]) -> Offer {
 
 // The list's other versions of it. What's still as the starter has it doesn't count as a version.
 pub fn Offer.other_versions(self, listed: Listed) -> List<Listed> {
-  claim if listed is :row(row) and not row.is_starters {
+  claim if listed is :row(row) and not row.is_in_starter {
     every other in @rows {
-      if other != row and not other.is_starters and are_related(other.origins, row.origins) {
+      if other != row and not other.is_in_starter and are_related(other.origins, row.origins) {
         result.has(:row(other))
       }
     }
   }
 
-  if listed.is_starters() { return [] }
+  if listed.is_in_starter() { return [] }
   positions = @positions.of(listed.origins()).keys().sorted()
   prove every position in 0..@changed.size {
     if @changed[position] is :row(other) and are_related(other.origins, listed.origins()) {
@@ -141,13 +141,6 @@ fn carried_over(entry: Entry, theirs: FoodWeb, roster: Roster) -> Entry? {
   }
 }
 
-fn gists_of(web: FoodWeb) -> Set<Entry> {
-  claim every _, link in web.links { result.has(Entry.link(link).gist()) }
-  claim every _, name in web.names { result.has(:name(name)) }
-
-  Set.of(entries_of(web).map(it => it.1.gist()))
-}
-
 fn versions_in(web: FoodWeb) -> Versions<Entry> {
   claim every (id, entry) in entries_of(web) {
     if entry.origins(id) returns origins {
@@ -169,10 +162,6 @@ fn versions_in(web: FoodWeb) -> Versions<Entry> {
 
   versions
 }
-
-const starters = gists_of(starter.web())
-
-pub fn is_as_starter_has_it(entry: Entry) -> Bool { starters.has(entry.gist()) }
 
 fn new_rows(ours: FoodWeb, copies: [SavedCopy], roster: Roster) -> List<Row> {
   // Nothing that's already here is offered, and nothing is offered twice.
@@ -213,7 +202,7 @@ fn new_rows(ours: FoodWeb, copies: [SavedCopy], roster: Roster) -> List<Row> {
 
     edit row = rows.get_or_insert(gist, Row { number, entry, file: saved.file })
     row.origins.extend(origins.keys())
-    if is_as_starter_has_it(entry) or is_as_starter_has_it(found.entry) { row.is_starters = true }
+    if starter.has_entry(entry) or starter.has_entry(found.entry) { row.is_in_starter = true }
   }
 
   rows.values().map(row => Row { ..row, ours: our_versions.of(row.origins) })

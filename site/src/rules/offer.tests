@@ -67,7 +67,7 @@ test "the starter's entries are still the starter's on Wolves that we have added
   })
 
   expect Offer(ours, as_copies([starter.web()])).rows
-      .map(row => (row.entry.needs(), row.is_starters))
+      .map(row => (row.entry.needs(), row.is_in_starter))
     == [(["1", "caribou"], true), (["1"], true)]
 }
 

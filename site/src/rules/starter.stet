@@ -1,6 +1,7 @@
 // The web that a class sees first. It's a simplified lesson, and its sources say so, so that
 // nothing here can be taken for the word of someone in the community.
-import ./food_web { FoodWeb, Link, LocalName }
+import ./entries { Entry, gists_of }
+import ./food_web { FoodWeb, Id, Link, LocalName }
 import ./seasons { Season }
 import ./species { Habitat, Picture, Species, Spot, Thousandths }
 
@@ -75,6 +76,17 @@ table season_name(season: Season) -> Text {
 pub fn web() -> FoodWeb {
   build() catch _ { panic("the starter names something that it lacks") }
 }
+
+const first_species = web().species
+const first_gists = gists_of(web())
+
+// Whether a living thing is still as the starter has it. Where it stands doesn't count.
+pub fn has_species(id: Id, species: Species) -> Bool {
+  first_species.get(id) is some(first) and Species { ..species, spot: first.spot } == first
+}
+
+// Whether a link or a name is still as the starter has it.
+pub fn has_entry(entry: Entry) -> Bool { first_gists.has(entry.gist()) }
 
 fn build() -> FoodWeb {
   var built = FoodWeb.empty()

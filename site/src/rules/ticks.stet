@@ -1,7 +1,7 @@
 // Which of the things that the copies offer are ticked.
 import ./entries { are_related }
 import ./food_web { Id }
-import ./offer { Offer, Row, is_as_starter_has_it }
+import ./offer { Offer, Row }
 import ./species { Species }
 import ./starter
 
@@ -28,15 +28,9 @@ pub fn Ticks.new(offer: Offer) -> Ticks {
 
 // Nothing says which of two versions is the later one, so the class has to choose.
 fn starts_ticked(offer: Offer, row: Row) -> Bool {
-  not row.is_starters
-    and row.ours.all(ours => is_as_starter_has_it(ours))
+  not row.is_in_starter
+    and row.ours.all(ours => starter.has_entry(ours))
     and offer.other_versions(:row(row)).is_empty()
-}
-
-const starter_web = starter.web()
-
-fn is_starters(id: Id, species: Species) -> Bool {
-  starter_web.species.get(id) is some(first) and Species { ..species, spot: first.spot } == first
 }
 
 pub fn Ticks.applied_to(self, offer: Offer) -> Ticked {
@@ -54,8 +48,8 @@ pub fn Ticks.applied_to(self, offer: Offer) -> Ticked {
   // Only the class can tick a link or a name that has another version, other than the starter's.
   claim every row in result.rows {
     if @rows.get(row.number) != true {
-      (every ours in row.ours { is_as_starter_has_it(ours) }) and every other in offer.rows {
-        other == row or other.is_starters or not are_related(other.origins, row.origins)
+      (every ours in row.ours { starter.has_entry(ours) }) and every other in offer.rows {
+        other == row or other.is_in_starter or not are_related(other.origins, row.origins)
       }
     }
   }
@@ -72,7 +66,7 @@ pub fn Ticks.applied_to(self, offer: Offer) -> Ticked {
       _rest.has(done) or not needed.has(done) or species.has(done)
     }
 
-    is_wanted = @species.get(id) else (not is_starters(id, newcomer.species))
+    is_wanted = @species.get(id) else (not starter.has_species(id, newcomer.species))
     if is_wanted or needed.has(id) { species[id] = newcomer.species }
   }
 

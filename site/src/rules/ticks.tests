@@ -13,7 +13,7 @@ fn ids(ticks: Ticks, offer: Offer) -> (List<Id>, List<Id>) {
 fn without_wolves() -> FoodWeb { starter_after(it => it.remove_species("wolf")) }
 
 test "the starter's Wolves start unticked wherever they stand, but not once they've been changed" {
-  wolves = starter_web.species["wolf"]
+  wolves = starter.web().species["wolf"]
   (theirs, is_ticked) = each(
     (wolves, false),
     (Species { ..wolves, spot: Spot { x: 1, y: 1 } }, false),
