@@ -159,16 +159,16 @@ test "whichever boxes are pressed, each does as it's told, and just what's ticke
 ) {
   webs = List.filled_by(4, i => random_web(u64(seed) * 4 + u64(i)))
   offer = Offer(webs[0], as_copies(webs[1..]))
-  newcomers = offer.roster.newcomers.keys()
+  (newcomers, rows) = (offer.roster.newcomers.keys(), offer.rows.filter(row => row.can_be_added()))
   var ticks = Ticks(offer)
   for (number, is_ticked) in presses {
     if offer.has_nothing_new() { break }
-    box = Int(number) % (newcomers.size + offer.rows.size)
+    box = Int(number) % (newcomers.size + rows.size)
     if newcomers.get(box) is some(id) {
       ticks.set_species(offer, id, is_ticked)
       expect ticks.applied_to(offer).species.has(id) == is_ticked
     } else {
-      row = offer.rows[box - newcomers.size]
+      row = rows[box - newcomers.size]
       ticks.set_row(offer, row, is_ticked)
       expect ticks.applied_to(offer).rows.has(row) == is_ticked
     }

@@ -2,102 +2,96 @@
 import ./entries { Entry, Origin, are_related, entries_of, gists_of }
 import ./food_web { FoodWeb, Id, Link, LocalName }
 import ./roster { Newcomer, Roster, SavedCopy }
-import ./seasons { in_year_order }
 import ./starter
 import ./versions { Versions }
 
 // A link or a name as one copy has it. `from` is that copy's position.
 data Found { from: Int, id: Id, entry: Entry }
 
-// A link or a name that isn't here, put on our living things or on newcomers.
+// Both ends of a link turn out to be the living thing `id`. `eater` and `food` are what its copy
+// calls them.
+pub data Loop { id: Id, eater: Text, food: Text }
+
+// A link or a name that isn't here.
 pub data Row {
   // It counts through all that the copies have, so it doesn't change when our web does.
   key number: Int,
+  // It's put on our living things or on newcomers, except that a loop stays as its copy has it.
   entry: Entry,
   file: Text,
+  looped: Loop? = none,
   // What it began as, in each copy that has it.
   origins: Set<Origin> = Set(),
   is_in_starter: Bool = false,
-  // Our own versions of it.
+  // Our own versions of it, which would stay if it were added. A loop has none.
   ours: Set<Entry> = Set(),
+}
+
+pub fn Row.can_be_added(self) -> Bool { @looped is none }
+
+// Two rows say the same thing if their gists are equal. Each copy may have its own ids for a loop's
+// ends, so those give way to the one living thing that they are.
+fn Row.gist(self) -> (Entry, Id?) {
+  if @looped is some(looped) and @entry is :link(link) {
+    return (Entry.link(Link { ..link, eater: "one end", food: "the other" }).gist(), looped.id)
+  }
+
+  (@entry.gist(), none)
 }
 
 // The living thing that a copy calls `name` goes by another name here.
 pub data OtherName { file: Text, name: Text, id: Id }
 
-// A link that can't be added, since both of its ends are the living thing `id`. `eater` and `food`
-// are what its copy calls them.
-pub data Loop { file: Text, eater: Text, food: Text, link: Link, id: Id, origins: Set<Origin> }
-
-// A link or a name in the list.
-pub type Listed = row(Row) | looped(Loop)
-
-fn Listed.origins(self) -> Set<Origin> {
-  match self {
-    :row(row) => row.origins
-    :looped(looped) => looped.origins
-  }
-}
-
-fn Listed.is_in_starter(self) -> Bool {
-  match self {
-    :row(row) => row.is_in_starter
-    :looped(looped) => starter.has_entry(:link(looped.link))
-  }
-}
-
 pub type Offer {
   pub readonly roster: Roster,
+  // They're in the copies' order, with the loops last.
   pub readonly rows: List<Row>,
   pub readonly other_names: List<OtherName>,
-  pub readonly loops: List<Loop>,
-  // The rows and loops that count as versions, and their positions in that list.
-  changed: List<Listed>,
+  // Where each version is in `rows`. What's still as the starter has it doesn't count as a version.
   positions: Versions<Int>,
 }
-  claim every row in @rows {
-    row.is_in_starter or any version in @changed { identical(version, :row(row)) }
-  }
-  claim every position in 0..@changed.size {
-    if @changed[position] is :row(row) {
-      every origin in row.origins { @positions.has(origin, position) }
+  claim every position in 0..@rows.size {
+    if not @rows[position].is_in_starter {
+      every origin in @rows[position].origins { @positions.has(origin, position) }
     }
   }
 
 pub fn Offer.new(ours: FoodWeb, copies: [SavedCopy]) -> Offer {
   roster = Roster(ours, copies)
-  (rows, loops) = (new_rows(ours, copies, roster), loops_in(copies, roster))
-  listed = rows.map(it => Listed.row(it)) + loops.map(it => Listed.looped(it))
-  changed = listed.filter(it => not it.is_in_starter())
+  rows = new_rows(ours, copies, roster).sorted_by(row => not row.can_be_added())
   var positions = Versions<Int>.empty()
-  for position, version in changed { positions.add(position, version.origins()) }
+  for position, row in rows {
+    if not row.is_in_starter { positions.add(position, row.origins) }
+  }
 
-  Offer { rows, other_names: other_names(copies, roster), loops, changed, positions, roster }
+  Offer { rows, other_names: other_names(copies, roster), positions, roster }
 }
 
-// The list's other versions of it. What's still as the starter has it doesn't count as a version.
-pub fn Offer.other_versions(self, listed: Listed) -> List<Listed> {
-  claim if listed is :row(row) and not row.is_in_starter {
+// The list's other versions of it.
+pub fn Offer.other_versions(self, row: Row) -> List<Row> {
+  claim if not row.is_in_starter {
     every other in @rows {
       if other != row and not other.is_in_starter and are_related(other.origins, row.origins) {
-        result.has(:row(other))
+        result.has(other)
       }
     }
   }
 
-  if listed.is_in_starter() { return [] }
-  positions = @positions.of(listed.origins()).keys().sorted()
-  prove every position in 0..@changed.size {
-    if @changed[position] is :row(other) and are_related(other.origins, listed.origins()) {
+  if row.is_in_starter { return [] }
+  positions = @positions.of(row.origins).keys().sorted()
+  prove every position in 0..@rows.size {
+    if not @rows[position].is_in_starter and are_related(@rows[position].origins, row.origins) {
       positions.has(position)
     }
   }
 
-  versions = positions.map(position => @changed[position])
-  versions.filter(version => version != listed)
+  versions = positions.map(position => @rows[position])
+  versions.filter(version => version != row)
 }
 
-pub fn Offer.has_nothing_new(self) -> Bool { @roster.newcomers.is_empty() and @rows.is_empty() }
+pub fn Offer.has_nothing_new(self) -> Bool {
+  @roster.newcomers.is_empty() and not @rows.any(row => row.can_be_added())
+}
 
 fn all_found(copies: [SavedCopy]) -> List<Found> {
   List
@@ -163,21 +157,34 @@ fn versions_in(web: FoodWeb) -> Versions<Entry> {
   versions
 }
 
+// What to say of a link that can't be carried over.
+fn loop_of(entry: Entry, theirs: FoodWeb, roster: Roster) -> Loop {
+  :link(link) = entry else panic("a name is always carried over")
+  (eater, food) = (theirs.species[link.eater].name, theirs.species[link.food].name)
+  Loop { id: roster.identify(theirs, link.eater), eater, food }
+}
+
 fn new_rows(ours: FoodWeb, copies: [SavedCopy], roster: Roster) -> List<Row> {
-  // Nothing that's already here is offered, and nothing is offered twice.
+  // Nothing that's already here can be added, and nothing can be added twice.
   claim every row in result {
-    (every _, link in ours.links { row.entry.gist() != Entry.link(link).gist() })
-      and (every _, name in ours.names { row.entry != :name(name) })
+    if row.can_be_added() {
+      (every _, link in ours.links { row.entry.gist() != Entry.link(link).gist() })
+        and (every _, name in ours.names { row.entry != :name(name) })
+    }
   }
 
   claim every later in 0..result.size {
-    every earlier in 0..later { result[earlier].entry.gist() != result[later].entry.gist() }
+    every earlier in 0..later {
+      if result[earlier].can_be_added() and result[later].can_be_added() {
+        result[earlier].entry.gist() != result[later].entry.gist()
+      }
+    }
   }
 
-  // Each row has every version of it that's in our web.
+  // Each row that can be added has every version of it that's in our web.
   claim every row in result {
     every (id, entry) in entries_of(ours) {
-      if entry.origins(id) returns origins {
+      if row.can_be_added() and entry.origins(id) returns origins {
         if are_related(origins, row.origins) { row.ours.has(entry.gist()) }
       }
     }
@@ -186,26 +193,37 @@ fn new_rows(ours: FoodWeb, copies: [SavedCopy], roster: Roster) -> List<Row> {
   here = gists_of(ours)
   var our_versions = versions_in(ours)
   spec at_first = our_versions
-  var rows = Map<Entry, Row>()
+  var rows = Map<(Entry, Id?), Row>()
   for number, found in all_found(copies) {
-    invariant every key, listed in rows { key == listed.entry.gist() and not here.has(key) }
+    invariant every key, row in rows {
+      if row.can_be_added() { key == (row.entry.gist(), none) and not here.has(key.0) }
+    }
+
     invariant our_versions.has_all_of(at_first)
 
     saved = copies[found.from]
-    entry = carried_over(found.entry, saved.web, roster) else continue
-    (gist, origins) = (entry.gist(), found.entry.origins(found.id))
-    if here.has(gist) {
+    carried = carried_over(found.entry, saved.web, roster)
+    origins = found.entry.origins(found.id)
+    if carried?.gist() is some(gist) and here.has(gist) {
       // We have this version, even if ours was typed separately.
       our_versions.add(gist, origins)
       continue
     }
 
-    edit row = rows.get_or_insert(gist, Row { number, entry, file: saved.file })
+    looped = if carried is none { loop_of(found.entry, saved.web, roster) } else { none }
+    fresh = Row { number, entry: carried else found.entry, file: saved.file, looped }
+    edit row = rows.get_or_insert(fresh.gist(), fresh)
     row.origins.extend(origins.keys())
-    if starter.has_entry(entry) or starter.has_entry(found.entry) { row.is_in_starter = true }
+
+    // It may only have been the starter's before it was carried over, which a loop never is.
+    if starter.has_entry(row.entry) or (row.can_be_added() and starter.has_entry(found.entry)) {
+      row.is_in_starter = true
+    }
   }
 
-  rows.values().map(row => Row { ..row, ours: our_versions.of(row.origins) })
+  rows.values().map(row => {
+    if row.can_be_added() { Row { ..row, ours: our_versions.of(row.origins) } } else { row }
+  })
 }
 
 fn other_names(copies: [SavedCopy], roster: Roster) -> List<OtherName> {
@@ -219,28 +237,4 @@ fn other_names(copies: [SavedCopy], roster: Roster) -> List<OtherName> {
   }
 
   found.values()
-}
-
-fn loops_in(copies: [SavedCopy], roster: Roster) -> List<Loop> {
-  var found = List<Loop>()
-  for saved in copies {
-    for link_id, link in saved.web.links {
-      id = roster.identify(saved.web, link.eater)
-      if id != roster.identify(saved.web, link.food) { continue }
-      origins = Entry.link(link).origins(link_id)
-      if found.find_where(it => it.id == id and is_told_alike(it.link, link)) is some(earlier) {
-        found[earlier].origins.extend(origins.keys())
-        continue
-      }
-
-      (eater, food) = (saved.web.species[link.eater].name, saved.web.species[link.food].name)
-      found.push(Loop { file: saved.file, eater, food, link, id, origins })
-    }
-  }
-
-  found
-}
-
-fn is_told_alike(a: Link, b: Link) -> Bool {
-  in_year_order(a.seasons) == in_year_order(b.seasons) and a.source == b.source and a.note == b.note
 }

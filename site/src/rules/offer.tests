@@ -8,7 +8,7 @@ const told = Link { eater: "wolf", food: "fox", seasons: [:summer, :winter], sou
 
 test "a copy of our own web has nothing new" {
   offer = Offer(starter.web(), as_copies([starter.web(), FoodWeb.empty()]))
-  expect offer.has_nothing_new() and offer.other_names.is_empty() and offer.loops.is_empty()
+  expect offer.has_nothing_new() and offer.other_names.is_empty() and offer.rows.is_empty()
 }
 
 test "a link is here whatever its id and its seasons' order, but not if anything else differs" {
@@ -71,7 +71,7 @@ test "the starter's entries are still the starter's on Wolves that we have added
     == [(["1", "caribou"], true), (["1"], true)]
 }
 
-test "a link whose ends are one living thing is reported once, and isn't offered" {
+test "a link whose ends are one living thing is listed once, and can't be added" {
   link = in_winter("1", "wolf", "Ataata")
   theirs = starter_after(it => {
     add_living_thing(edit it, "1", "WOLVES")
@@ -81,6 +81,6 @@ test "a link whose ends are one living thing is reported once, and isn't offered
   offer = Offer(starter.web(), as_copies([theirs, theirs]))
   expect offer.has_nothing_new()
   origins = Set.of([Origin { is_link: true, id: "2" }])
-  expect offer.loops
-    == [Loop { file: "a.json", eater: "WOLVES", food: "Wolves", link, id: "wolf", origins }]
+  looped = Loop { id: "wolf", eater: "WOLVES", food: "Wolves" }
+  expect offer.rows == [Row { number: 25, entry: :link(link), file: "a.json", looped, origins }]
 }

@@ -14,13 +14,14 @@ pub data Ticked { species: Map<Id, Species>, rows: List<Row> }
 
 pub fn Ticks.empty() -> Ticks { Ticks { rows: Map() } }
 
-// A row that starts unticked is settled, so that another tab's save can't tick it.
+// A box that starts unticked is settled, so that another tab's save can't tick it. A row that can't
+// be added has no box to settle.
 pub fn Ticks.new(offer: Offer) -> Ticks {
   claim every _, is_ticked in result.rows { not is_ticked }
 
   Ticks {
     rows: Map.of(
-      offer.rows.filter(row => not starts_ticked(offer, row)),
+      offer.rows.filter(row => row.can_be_added() and not starts_ticked(offer, row)),
       row => (row.number, false),
     ),
   }
@@ -30,12 +31,15 @@ pub fn Ticks.new(offer: Offer) -> Ticks {
 fn starts_ticked(offer: Offer, row: Row) -> Bool {
   not row.is_in_starter
     and row.ours.all(ours => starter.has_entry(ours))
-    and offer.other_versions(:row(row)).is_empty()
+    and offer.other_versions(row).is_empty()
 }
 
 pub fn Ticks.applied_to(self, offer: Offer) -> Ticked {
-  // Only what's offered is taken, and nothing that has been unticked.
-  claim every row in result.rows { offer.rows.has(row) and @rows.get(row.number) != false }
+  // Only what's offered and can be added is taken, and nothing that has been unticked.
+  claim every row in result.rows {
+    offer.rows.has(row) and row.can_be_added() and @rows.get(row.number) != false
+  }
+
   claim every id, species in result.species {
     offer.roster.newcomers.get(id)?.species == species and @species.get(id) != false
   }
@@ -55,7 +59,8 @@ pub fn Ticks.applied_to(self, offer: Offer) -> Ticked {
   }
 
   rows = offer.rows.filter(row => {
-    (@rows.get(row.number) else starts_ticked(offer, row))
+    row.can_be_added()
+      and (@rows.get(row.number) else starts_ticked(offer, row))
       and row.entry.needs().all(id => @species.get(id) != false)
   })
 
@@ -86,6 +91,6 @@ pub fn Ticks.set_species(edit self, offer: Offer, id: Id, is_ticked: Bool) {
   @species[id] = is_ticked
   if is_ticked { return }
   for row in offer.rows {
-    if row.entry.needs().has(id) { @rows[row.number] = false }
+    if row.can_be_added() and row.entry.needs().has(id) { @rows[row.number] = false }
   }
 }

@@ -4,7 +4,7 @@ import random
 import ./adding
 import ./entries { Entry, entries_of }
 import ./food_web { FoodWeb, Id, Link }
-import ./offer { Listed, Offer }
+import ./offer { Offer }
 import ./seasons { Season }
 import ./small_webs { as_copies, name_for, starter_after }
 import ./ticks { Ticks }
@@ -75,8 +75,7 @@ fn Computer.add_from(edit self, copies: [Computer], seed: u64) {
     changed = (ours + listed).filter(it => not starters.has(it))
     expect at_first.has(row) == (changed == [row.entry])
     others = offer.rows.filter(it => it != row and changed.has(it.entry))
-    expect offer.other_versions(:row(row))
-      == if starters.has(row.entry) { [] } else { others.map(it => Listed.row(it)) }
+    expect offer.other_versions(row) == if starters.has(row.entry) { [] } else { others }
     ticks.set_row(offer, row, rng.below(2) == 0)
   }
 

@@ -20,8 +20,8 @@ var web_at_first = FoodWeb.empty()
 pub var was_held_back = false
 
 pub live is_updated = not classroom.web.is_identical(@web_at_first)
-pub live listed = Offer(classroom.web, @copies)
-pub live ticked = @boxes.applied_to(@listed)
+pub live offer = Offer(classroom.web, @copies)
+pub live ticked = @boxes.applied_to(@offer)
 
 pub action open(files: List<File>) {
   restart if running
@@ -37,14 +37,14 @@ pub action open(files: List<File>) {
   }
 
   (@copies, @unopened, @is_open) = (opened, refused, true)
-  (@boxes, @web_at_first, @was_held_back) = (Ticks(@listed), classroom.web, false)
+  (@boxes, @web_at_first, @was_held_back) = (Ticks(@offer), classroom.web, false)
 }
 
 pub fn close() { (@copies, @is_open) = ([], false) }
 
-pub fn tick_species(id: Id, is_ticked: Bool) { @boxes.set_species(@listed, id, is_ticked) }
+pub fn tick_species(id: Id, is_ticked: Bool) { @boxes.set_species(@offer, id, is_ticked) }
 
-pub fn tick_row(row: Row, is_ticked: Bool) { @boxes.set_row(@listed, row, is_ticked) }
+pub fn tick_row(row: Row, is_ticked: Bool) { @boxes.set_row(@offer, row, is_ticked) }
 
 // Returns false if the list had to be brought up to date first, and is still open.
 pub fn add() -> Bool {

@@ -3,7 +3,7 @@ import widgets/dialog
 import widgets/toasts
 import ../rules/entries { Entry }
 import ../rules/food_web { Id, Link }
-import ../rules/offer { Listed, Loop, Row }
+import ../rules/offer { Row }
 import ../rules/roster { Newcomer }
 import ../rules/seasons
 import ../state/classroom
@@ -19,7 +19,7 @@ fn counts() -> Text {
   "{things}, {links.with_noun("link", "links")} and {names.with_noun("name", "names")}"
 }
 
-fn name_of(id: Id) -> Text { gathering.listed.roster.everyone.get(id)?.name else "" }
+fn name_of(id: Id) -> Text { gathering.offer.roster.everyone.get(id)?.name else "" }
 
 fn add() {
   added = counts()
@@ -34,7 +34,7 @@ pub view CopyList() {
       for index, file in gathering.unopened key index {
         <p class="alert danger typed" role="alert">"{file} isn't a web that this page can open."</p>
       }
-      if gathering.listed.has_nothing_new() { <p>"There's nothing new to add."</p> }
+      if gathering.offer.has_nothing_new() { <p>"There's nothing new to add."</p> }
       <OtherNames/>
       <Sections/>
     </div>
@@ -59,13 +59,13 @@ pub view CopyList() {
 }
 
 view OtherNames() {
-  if gathering.listed.other_names.is_empty() { return }
+  if gathering.offer.other_names.is_empty() { return }
   <section data-kind="other-names">
     <h3>"Going by another name"</h3>
-    for index, other in gathering.listed.other_names key index {
+    for index, other in gathering.offer.other_names key index {
       <p class="typed">
         <b>{other.name}</b>
-        if gathering.listed.roster.newcomers.get(other.id) is some(newcomer) {
+        if gathering.offer.roster.newcomers.get(other.id) is some(newcomer) {
           " in {other.file} are the " <b>{name_of(other.id)}</b> " in {newcomer.file}."
         } else {
           " in {other.file} are our " <b>{name_of(other.id)}</b> "."
@@ -76,25 +76,24 @@ view OtherNames() {
 }
 
 view Sections() {
-  live links = gathering.listed.rows.filter(row => row.entry is :link(_))
-  live names = gathering.listed.rows.filter(row => row.entry is :name(_))
+  live links = gathering.offer.rows.filter(row => row.entry is :link(_))
+  live names = gathering.offer.rows.filter(row => row.entry is :name(_))
 
-  if not gathering.listed.roster.newcomers.is_empty() {
+  if not gathering.offer.roster.newcomers.is_empty() {
     <section data-kind="species">
       <h3>"Living things"</h3>
       <ul>
-        for id, newcomer in gathering.listed.roster.newcomers {
+        for id, newcomer in gathering.offer.roster.newcomers {
           <NewcomerItem id={id} newcomer={newcomer}/>
         }
       </ul>
     </section>
   }
-  if not @links.is_empty() or not gathering.listed.loops.is_empty() {
+  if not @links.is_empty() {
     <section data-kind="links">
       <h3>"Links"</h3>
       <ul>
         for row in @links { <RowItem row={row}/> }
-        for index, looped in gathering.listed.loops key index { <LoopItem looped={looped}/> }
       </ul>
     </section>
   }
@@ -133,66 +132,55 @@ view RowItem(row: Row) {
     <label>
       <input
         type="checkbox"
+        disabled={not row.can_be_added()}
         checked={@ticked_numbers.has(row.number)}
         on.change={gathering.tick_row(row, checked)}
       />
-      <span class="words"><ListedWords listed={:row(row)}/></span>
+      <span class="words"><RowWords row={row}/></span>
     </label>
-    <OtherVersions listed={:row(row)} ours={row.ours.keys()}/>
+    if row.looped is some(looped) {
+      <p class="why typed">
+        "This can't be added: both ends are {name_of(looped.id)} here, and a link joins two different living things."
+      </p>
+    }
+    <OtherVersions row={row}/>
   </li>
 }
 
-view LoopItem(looped: Loop) {
-  <li>
-    <label>
-      <input type="checkbox" disabled/>
-      <span class="words"><ListedWords listed={:looped(looped)}/></span>
-    </label>
-    <p class="why typed">
-      "This can't be added: both ends are {name_of(looped.id)} here, and a link joins two different living things."
-    </p>
-    <OtherVersions listed={:looped(looped)}/>
-  </li>
-}
+view OtherVersions(row: Row) {
+  live others = gathering.offer.other_versions(row)
 
-view OtherVersions(listed: Listed, ours: List<Entry> = []) {
-  live others = gathering.listed.other_versions(listed)
-
-  if ours.is_empty() and @others.is_empty() { return }
+  if row.ours.is_empty() and @others.is_empty() { return }
   <div class="versions">
-    for index, version in ours key index {
+    for index, version in row.ours.keys() key index {
       <div class="ours words">
         <small class="caption">"Our version, which stays"</small>
         <EntryWords entry={version}/>
       </div>
     }
-    for index, version in @others key index {
+    for version in @others {
       <div class="other words">
         <small class="caption">"Another version in this list"</small>
-        <ListedWords listed={version}/>
+        <RowWords row={version}/>
       </div>
     }
   </div>
 }
 
-view ListedWords(listed: Listed) {
-  match listed {
-    :row(row) => {
-      <EntryWords entry={row.entry}/>
-      <FileName file={row.file}/>
-    }
-    :looped(looped) => {
-      <LinkWords eater={looped.eater} food={looped.food} link={looped.link}/>
-      <FileName file={looped.file}/>
-    }
+view RowWords(row: Row) {
+  if row.looped is some(looped) and row.entry is :link(link) {
+    <LinkWords eater={looped.eater} food={looped.food} link={link}/>
+  } else {
+    <EntryWords entry={row.entry}/>
   }
+  <FileName file={row.file}/>
 }
 
 view EntryWords(entry: Entry) {
   match entry {
     :link(link) => <LinkWords eater={name_of(link.eater)} food={name_of(link.food)} link={link}/>
     :name(name) => {
-      subject = name.subject.label(gathering.listed.roster.everyone)
+      subject = name.subject.label(gathering.offer.roster.everyone)
       <span class="typed title"><b>{name.text}</b>" for {subject}"</span>
       <Source source={name.source}/>
     }
