@@ -9,7 +9,7 @@ import ../rules/starter
 import ../rules/ticks { Ticked }
 import ./kept_web
 
-const storage_key = "food-web"
+pub const storage_key = "food-web"
 
 // The unsent area outlasts a browser that's killed, as a classroom laptop's may be. The history
 // goes when another tab saves, since Undo would erase that tab's work.
@@ -20,14 +20,6 @@ live store = storage.slot(
   shows_notice: false,
   on.outside_change: forget_history(),
 )
-
-// The store moves text that it couldn't read to this key, when it first saves over it.
-live set_aside =
-  storage.slot("{storage_key}.unread", "", from_text: found_text, to_text: same_text, area: :unsent)
-
-fn same_text(text: Text) -> Text { text }
-
-fn found_text(text: Str) -> Text? { text }
 
 // Bringing back the kept web trades it for the one in use. Counting the trades shows when Undo or
 // Redo goes across one.
@@ -50,11 +42,6 @@ pub live can_undo = @history.can_undo()
 pub live can_redo = @history.can_redo()
 pub live has_save_failed = @store.has_failed
 pub live is_unreadable = @store.is_unreadable
-pub live has_unreadable_text = @is_unreadable or @set_aside.found is not none
-
-pub fn unreadable_text() -> Text {
-  if @is_unreadable { Storage.get(:unsent, storage_key) else "" } else { @set_aside.value }
-}
 
 pub fn name_of(id: Id) -> Text { @web.species.get(id)?.name else "" }
 

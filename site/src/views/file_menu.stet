@@ -12,6 +12,7 @@ import ../rules/web_file
 import ../state/classroom
 import ../state/gathering
 import ../state/kept_web
+import ../state/rescue
 import ../state/viewing
 
 pub const no_room = "This browser has no room to keep your web"
@@ -60,7 +61,7 @@ pub view FileMenu() {
           "Bring back the web that was replaced"
         </button>
       }
-      if classroom.has_unreadable_text {
+      if rescue.has_text {
         <button class="ghost" on.click={download_unreadable()}>
           <Icon name={icons.life_buoy}/>
           "Download the web that couldn't be read"
@@ -100,7 +101,7 @@ fn save_copy() {
 }
 
 fn download_unreadable() {
-  Files.download(File([classroom.unreadable_text()], "unreadable-web.txt"))
+  Files.download(File([rescue.text()], "unreadable-web.txt"))
   menus.close_popover()
 }
 
