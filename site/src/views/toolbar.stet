@@ -3,6 +3,7 @@ import icons { Icon }
 import ../rules/feeding { Feeding }
 import ../state/classroom
 import ../state/editing
+import ../state/history
 import ./file_menu { FileMenu }
 
 pub view Toolbar() {
@@ -11,7 +12,7 @@ pub view Toolbar() {
       class="ghost icon"
       aria-label="Undo"
       data-tip="Undo"
-      disabled={not classroom.can_undo}
+      disabled={not history.can_undo}
       on.click={classroom.undo()}
     >
       <Icon name={icons.undo_2}/>
@@ -20,7 +21,7 @@ pub view Toolbar() {
       class="ghost icon"
       aria-label="Redo"
       data-tip="Redo"
-      disabled={not classroom.can_redo}
+      disabled={not history.can_redo}
       on.click={classroom.redo()}
     >
       <Icon name={icons.redo_2}/>
