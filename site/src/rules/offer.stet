@@ -215,7 +215,8 @@ fn new_rows(ours: FoodWeb, copies: [SavedCopy], roster: Roster) -> List<Row> {
     edit row = rows.get_or_insert(fresh.gist(), fresh)
     row.origins.extend(origins.keys())
 
-    // It may only have been the starter's before it was carried over, which a loop never is.
+    // Carrying an entry over can hide that it's the starter's, so each copy's own counts too. A
+    // loop only goes by its first copy.
     if starter.has_entry(row.entry) or (row.can_be_added() and starter.has_entry(found.entry)) {
       row.is_in_starter = true
     }
