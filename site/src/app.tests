@@ -1,5 +1,5 @@
 import test_tabs { css, open_tab, wait }
-import ./steps { add_name, ask, has_arrow, open_in, tokens, trail }
+import ./steps { add_name, ask, has_arrow, open_in, tokens, trail, verdict }
 
 with test_tabs
 
@@ -18,6 +18,23 @@ test "the picture has an arrow for each link in the chosen season, and no others
 
 test "the page opens in the season of the day, which for a test is March 1" {
   expect open_tab("/").texts(css(".seasons [aria-pressed=true] b")) == ["Early spring"]
+}
+
+test "the first question in README.md is answered as it shows" {
+  tab = open_in("Winter")
+  tab.click("What if?")
+  tab.click("What might fewer Arctic cod mean for Ringed seals?")
+  less_food = "Ringed seals eat Arctic cod, so they would have less food."
+  expect verdict(tab) == ["Likely to fall", "The only short route leads to fewer Ringed seals."]
+  expect tab.texts(css(".reason p")) == [less_food]
+
+  tab.click("Summer")
+  expect verdict(tab) == ["Uncertain", "2 routes lead to more Ringed seals, but 1 to fewer."]
+  expect tab.texts(css(".reason p")) == [
+    less_food,
+    "Arctic cod eat Amphipods, so fewer Amphipods would get eaten.",
+    "Ringed seals eat Amphipods, so they would have more food.",
+  ]
 }
 
 test "the totals count this season's links" {
